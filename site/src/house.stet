@@ -1,0 +1,87 @@
+// A house as it stands at one moment, and the load that it puts on each jack.
+import ./plan { Corner, Jack, Plan, Wall, wall_weight }
+
+// A footing can't sink through the bedrock, and a jack can't be pumped past the end of its travel.
+pub const bedrock = 0
+pub const top_notch = 7
+
+pub type Height = Int where bedrock <= it <= top_notch
+
+pub data House {
+  plan: Frozen<Plan>,
+  // These follow the order of the plan's jacks, pieces and walls.
+  heights: List<Height>,
+  corners: List<Corner>,
+  cracks: List<Bool>,
+}
+  where heights.size == plan.strengths.size
+    and corners.size == plan.pieces.size
+    and cracks.size == plan.walls.size
+
+// How much higher the wall's `from` end is than its `to` end.
+pub fn House.slope(self, wall: Wall) -> Int { @heights[wall.from] - @heights[wall.to] }
+
+// The jack that carries a piece of furniture, which is the one under its corner.
+pub fn House.jack_under(self, piece: Size) -> Jack { @plan.pieces[piece].jacks[@corners[piece]] }
+
+// The part of a wall's weight that's on one end, when that end is `rise` notches above the other.
+// A level wall is shared equally, and each notch moves a tonne to the higher end, until that has it
+// all.
+pub fn share(rise: Int) -> Int { (wall_weight / 2 + rise).clamp(0, wall_weight) }
+
+// The load on each jack.
+pub fn House.loads(self) -> List<Int> {
+  claim result.size == @heights.size
+  claim result.sum() == @plan.weight()
+  claim every load in result { load >= 0 }
+  claim every jack in 0..result.size { result[jack] == load_on(self, jack) }
+
+  var loads = List.filled(@heights.size, 0)
+  for index, wall in @plan.walls {
+    invariant every jack in 0..loads.size {
+      loads[jack] == @plan.walls[..index].sum(done => wall_load(@heights, done, jack))
+    }
+
+    loads[wall.from] += share(@slope(wall))
+    loads[wall.to] += share(-@slope(wall))
+  }
+
+  spec from_walls = loads
+  for index, piece in @plan.pieces {
+    invariant every jack in 0..loads.size {
+      loads[jack]
+        == from_walls[jack] + range_list(0, index).sum(done => piece_load(self, done, jack))
+    }
+
+    loads[@jack_under(index)] += piece.kind.weight
+  }
+
+  loads
+}
+
+// What one jack carries: its share of each wall that stands on it, and the furniture above it.
+pub spec fn load_on(house: House, jack: Int) -> Int {
+  house.plan.walls.sum(wall => wall_load(house.heights, wall, jack))
+    + range_list(0, house.corners.size).sum(piece => piece_load(house, piece, jack))
+}
+
+spec fn wall_load(heights: [Height], wall: Wall, jack: Int) -> Int {
+  if jack != wall.from and jack != wall.to { return 0 }
+  other = if jack == wall.from { wall.to } else { wall.from }
+  max(0, min(6, 3 + heights[jack] - heights[other]))
+}
+
+spec fn piece_load(house: House, index: Int, jack: Int) -> Int {
+  piece = house.plan.pieces[index]
+  if piece.jacks[house.corners[index]] == jack { piece.kind.weight } else { 0 }
+}
+
+pub fn House.is_level(self) -> Bool {
+  claim result == every a in @heights {
+    every b in @heights { a == b }
+  }
+
+  @heights.all(height => height == @heights[0])
+}
+
+pub fn House.crack_count(self) -> Size { @cracks.count(is_cracked => is_cracked) }

@@ -1,0 +1,30 @@
+import ./plan { Piece, grid_walls, room_jacks }
+
+// Two rooms side by side, with a piano in the front right corner of the left one, above B2.
+fn cottage(heights: List<Height>) -> House {
+  plan = Plan {
+    columns: 3,
+    strengths: List.filled(6, 20),
+    walls: grid_walls(3, 2, _ => 2),
+    pieces: [Piece { kind: :piano, jacks: room_jacks(0, 3) }],
+  }
+
+  House { plan: Frozen.of(plan), heights, corners: [2], cracks: List.filled(7, false) }
+}
+
+test "in a level house, each jack has half of each of its walls" {
+  house = cottage([2, 2, 2, 2, 2, 2])
+  expect house.is_level()
+  expect house.loads() == [6, 9, 6, 6, 13, 6]
+  expect house.plan.weight() == 46
+}
+
+test "a raised jack takes a tonne from each neighbor, and nothing from the others" {
+  house = cottage([2, 3, 2, 2, 2, 2])
+  expect not house.is_level()
+  expect house.loads() == [5, 12, 5, 6, 12, 6]
+}
+
+test "a jack that's far below its neighbors carries nothing" {
+  expect cottage([0, 7, 7, 7, 7, 7]).loads() == [0, 12, 6, 9, 13, 6]
+}

@@ -1,0 +1,81 @@
+// What never changes about a house: where its jacks and walls are, how strong its soil is, and what
+// furniture it has. Weights are in tonnes, and heights in notches.
+
+// Every wall weighs the same, counting the floor and the roof that rest on it.
+pub const wall_weight = 6
+
+// Jacks are numbered along each row, from the back left of the house to the front right.
+pub type Jack = Size
+
+// The corners of a room are numbered clockwise on the plan, from its back left.
+pub type Corner = Int where 0 <= it < 4
+
+// A wall stands on two neighboring jacks, whose heights may differ by up to `limit`.
+pub data Wall { from: Jack, to: Jack, limit: Size }
+
+pub table Furniture | label: Str | weight: Int {
+  bookcase          | "bookcase" | 2
+  bathtub           | "bathtub"  | 3
+  piano             | "piano"    | 4
+  safe              | "safe"     | 5
+}
+
+// A piece of furniture never leaves its room, whose four corners stand on `jacks`.
+pub data Piece { kind: Furniture, jacks: [Jack; 4] }
+
+pub data Plan {
+  columns: Int where it >= 2,
+  // The most that the soil under each jack can bear.
+  strengths: List<Int>,
+  walls: List<Wall>,
+  pieces: List<Piece>,
+}
+  where every wall in walls { wall.from < wall.to < strengths.size }
+    and every wall in walls { are_neighbors(wall.from, wall.to, columns) }
+    and every piece in pieces {
+      every jack in piece.jacks { jack < strengths.size }
+    }
+
+// Whether `to` is the next jack to the right of `from`, or the next one in front of it.
+fn are_neighbors(from: Jack, to: Jack, columns: Int) -> Bool {
+  columns > 0 and (to - from == columns or (to - from == 1 and to % columns != 0))
+}
+
+pub fn Plan.jack_count(self) -> Size { @strengths.size }
+pub fn Plan.rows(self) -> Int { @jack_count() / @columns }
+pub fn Plan.column_of(self, jack: Jack) -> Int { jack % @columns }
+pub fn Plan.row_of(self, jack: Jack) -> Int { jack / @columns }
+
+// The weight of the whole building, with its furniture.
+pub fn Plan.weight(self) -> Int {
+  wall_weight * @walls.size + @pieces.sum(piece => piece.kind.weight)
+}
+
+// Jacks are named like the cells of a spreadsheet, so A1 is at the back left.
+pub fn Plan.name_of(self, jack: Jack) -> Text {
+  "{Char(u8('A' + @column_of(jack)))}{@row_of(jack) + 1}"
+}
+
+// The walls of a grid, in the order that they're read on the plan: those along the back row, then
+// those that join it to the next row, and so on. `limit_of` is given each wall's position.
+pub fn grid_walls(columns: Size, rows: Size, limit_of: fn(Size) -> Size) -> List<Wall> {
+  var walls = List<Wall>()
+  for row in 0..rows {
+    first = row * columns
+    for from in first..first + columns - 1 {
+      walls.push(Wall { from, to: from + 1, limit: limit_of(walls.size) })
+    }
+
+    if row == rows - 1 { break }
+    for from in first..first + columns {
+      walls.push(Wall { from, to: from + columns, limit: limit_of(walls.size) })
+    }
+  }
+
+  walls
+}
+
+// The jacks under the corners of a room, clockwise from its back left.
+pub fn room_jacks(back_left: Jack, columns: Size) -> [Jack; 4] {
+  [back_left, back_left + 1, back_left + columns + 1, back_left + columns]
+}
