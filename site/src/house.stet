@@ -85,3 +85,21 @@ pub fn House.is_level(self) -> Bool {
 }
 
 pub fn House.crack_count(self) -> Size { @cracks.count(is_cracked => is_cracked) }
+
+// One jack has gone up by one notch, and nothing else has changed.
+pub spec fn is_lift(before: House, jack: Jack, after: House) -> Bool {
+  jack < before.heights.size
+    and identical(before, House { ..after, heights: before.heights })
+    and every other in 0..before.heights.size {
+      after.heights[other] == before.heights[other] + (if other == jack { 1 } else { 0 })
+    }
+}
+
+// Raising a jack never lightens it, and never adds to the load on another.
+pub proof fn lifting_takes_weight(before: House, jack: Jack, after: House) {
+  require is_lift(before, jack, after)
+  claim load_on(after, jack) >= load_on(before, jack)
+  claim every other in 0..before.heights.size {
+    other == jack or load_on(after, other) <= load_on(before, other)
+  }
+}

@@ -1,18 +1,6 @@
-import ./plan { Piece, grid_walls, room_jacks }
+import ./helpers { cottage }
 
-// Two rooms side by side, with a piano in the front right corner of the left one, above B2.
-fn cottage(heights: List<Height>) -> House {
-  plan = Plan {
-    columns: 3,
-    strengths: List.filled(6, 20),
-    walls: grid_walls(3, 2, _ => 2),
-    pieces: [Piece { kind: :piano, jacks: room_jacks(0, 3) }],
-  }
-
-  House { plan: Frozen.of(plan), heights, corners: [2], cracks: List.filled(7, false) }
-}
-
-test "in a level house, each jack has half of each of its walls" {
+test "in a level house, each jack has half of each of its walls, and B2 has the piano too" {
   house = cottage([2, 2, 2, 2, 2, 2])
   expect house.is_level()
   expect house.loads() == [6, 9, 6, 6, 13, 6]

@@ -1,0 +1,172 @@
+// What one stroke of a jack sets off: walls crack, furniture rolls and footings sink, until the
+// house comes to rest.
+import ./house { House, bedrock, is_lift, load_on, top_notch }
+import ./plan { Corner, Jack, Wall }
+
+pub type Event = lift | crack | roll | sink
+
+// One thing that happened, and the house as that left it.
+pub data Beat { event: Event, house: House }
+
+pub fn can_pump(house: House, jack: Jack) -> Bool {
+  jack < house.heights.size and house.heights[jack] < top_notch
+}
+
+// Raises a jack by a notch, and returns all that happens, in order. The last beat is at rest.
+pub fn pump(before: House, jack: Jack) -> List<Beat> {
+  require can_pump(before, jack)
+  claim terminates
+  claim result.size > 0 and is_lift(before, jack, result[0].house)
+  claim is_lawful_run(result)
+  claim is_at_rest(result[result.size - 1].house)
+
+  var house = before
+  house.heights[jack] += 1
+  var beats: List<Beat> = [Beat { event: :lift, house }]
+
+  // Furniture rolls before the ground gives way, so a lift that tips a piano off a footing spares
+  // that footing.
+  loop {
+    decreases house.heights.sum()
+    invariant beats.size > 0 and identical(beats[beats.size - 1].house, house)
+    invariant is_lift(before, jack, beats[0].house) and is_lawful_run(beats)
+
+    cracked = with_walls_cracked(house)
+    if cracked.cracks != house.cracks { beats.push(Beat { event: :crack, house: cracked }) }
+    rolled = with_furniture_rolled(cracked)
+    if rolled.corners != cracked.corners { beats.push(Beat { event: :roll, house: rolled }) }
+    house = with_footings_sunk(rolled)
+    if house.heights == rolled.heights { return beats }
+    beats.push(Beat { event: :sink, house })
+  }
+}
+
+// The house once it has come to rest after a pump.
+pub fn pumped(before: House, jack: Jack) -> House {
+  require can_pump(before, jack)
+
+  beats = pump(before, jack)
+  beats[beats.size - 1].house
+}
+
+fn with_walls_cracked(house: House) -> House {
+  claim is_lawful(house, result) and strained_walls_are_cracked(result)
+  claim identical(result, House { ..house, cracks: result.cracks })
+
+  cracks = List.filled_by(house.cracks.size, index => {
+    wall = house.plan.walls[index]
+    house.cracks[index] or house.slope(wall).abs() > wall.limit
+  })
+
+  House { ..house, cracks }
+}
+
+fn with_furniture_rolled(house: House) -> House {
+  claim is_lawful(house, result) and furniture_is_lowest(result)
+  claim identical(result, House { ..house, corners: result.corners })
+
+  House {
+    ..house,
+    corners: List.filled_by(house.corners.size, piece => lowest_corner(house, piece)),
+  }
+}
+
+// All the overloaded footings sink together, so the order of the jacks doesn't matter.
+fn with_footings_sunk(house: House) -> House {
+  claim is_lawful(house, result)
+  claim identical(result, House { ..house, heights: result.heights })
+  claim if result.heights == house.heights {
+    footings_hold(house)
+  } else {
+    result.heights.sum() < house.heights.sum()
+  }
+
+  var heights = house.heights
+  for jack, load in house.loads() {
+    if load > house.plan.strengths[jack] and heights[jack] > bedrock { heights[jack] -= 1 }
+  }
+
+  House { ..house, heights }
+}
+
+// A piece stays put unless some corner of its room is lower. If several are the lowest, it takes
+// the first of them that it comes to, going clockwise.
+fn lowest_corner(house: House, piece: Size) -> Corner {
+  require piece < house.corners.size
+
+  jacks = house.plan.pieces[piece].jacks
+  var lowest = house.corners[piece]
+  for turn in 1..4 {
+    corner = (house.corners[piece] + turn) % 4
+    if house.heights[jacks[corner]] < house.heights[jacks[lowest]] { lowest = corner }
+  }
+
+  lowest
+}
+
+// The rest of this file states the rules that `pump` is proved to keep.
+
+spec fn is_lawful_run(beats: [Beat]) -> Bool {
+  every i in 1..beats.size { is_lawful(beats[i - 1].house, beats[i].house) }
+}
+
+// What a house may do by itself, from one moment to the next.
+spec fn is_lawful(before: House, after: House) -> Bool {
+  identical(after.plan, before.plan)
+    and only_overloaded_footings_sink(before, after)
+    and only_strained_walls_crack(before, after)
+    and furniture_only_rolls_downhill(before, after)
+}
+
+spec fn only_overloaded_footings_sink(before: House, after: House) -> Bool {
+  every jack in 0..before.heights.size {
+    after.heights[jack] == before.heights[jack]
+      or (after.heights[jack] == before.heights[jack] - 1 and is_overloaded(before, jack))
+  }
+}
+
+// A crack never heals, either.
+spec fn only_strained_walls_crack(before: House, after: House) -> Bool {
+  every index, wall in before.plan.walls {
+    after.cracks[index] == before.cracks[index]
+      or (after.cracks[index] and is_strained(before, wall))
+  }
+}
+
+spec fn furniture_only_rolls_downhill(before: House, after: House) -> Bool {
+  every index, piece in before.plan.pieces {
+    after.corners[index] == before.corners[index]
+      or before.heights[piece.jacks[after.corners[index]]]
+        < before.heights[piece.jacks[before.corners[index]]]
+  }
+}
+
+// Nothing is left that should have cracked, rolled or sunk.
+spec fn is_at_rest(house: House) -> Bool {
+  strained_walls_are_cracked(house) and furniture_is_lowest(house) and footings_hold(house)
+}
+
+spec fn footings_hold(house: House) -> Bool {
+  every jack, height in house.heights { height == bedrock or not is_overloaded(house, jack) }
+}
+
+spec fn strained_walls_are_cracked(house: House) -> Bool {
+  every index, wall in house.plan.walls { house.cracks[index] or not is_strained(house, wall) }
+}
+
+spec fn furniture_is_lowest(house: House) -> Bool {
+  every index, piece in house.plan.pieces {
+    every jack in piece.jacks {
+      house.heights[piece.jacks[house.corners[index]]] <= house.heights[jack]
+    }
+  }
+}
+
+spec fn is_overloaded(house: House, jack: Int) -> Bool {
+  load_on(house, jack) > house.plan.strengths[jack]
+}
+
+spec fn is_strained(house: House, wall: Wall) -> Bool {
+  house.heights[wall.from] - house.heights[wall.to] > wall.limit
+    or house.heights[wall.to] - house.heights[wall.from] > wall.limit
+}

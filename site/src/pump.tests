@@ -1,0 +1,69 @@
+import ./helpers { cottage }
+import ./house { Height }
+
+fn events(house: House, jack: Jack) -> List<Event> { pump(house, jack).map(beat => beat.event) }
+
+test "a wall at its limit holds, and one notch more cracks it" {
+  at_limit = pumped(cottage([2, 2, 3, 2, 2, 2]), 2)
+  expect at_limit.crack_count() == 0
+  expect events(at_limit, 2) == [:lift, :crack]
+  expect pumped(at_limit, 2).cracks == [false, true, false, false, true, false, false]
+}
+
+test "a footing bears exactly its strength, and sinks under a tonne more" {
+  expect events(cottage([2, 2, 2, 2, 2, 2], strengths: [30, 30, 8, 30, 30, 30]), 2) == [:lift]
+  weaker = cottage([2, 2, 2, 2, 2, 2], strengths: [30, 30, 7, 30, 30, 30])
+  expect events(weaker, 2) == [:lift, :sink]
+  expect pumped(weaker, 2) == weaker
+}
+
+test "furniture stays put on a tie, and otherwise takes the first lowest corner clockwise" {
+  expect pumped(cottage([2, 2, 2, 2, 1, 2]), 4).corners == [2]
+  expect pumped(cottage([2, 2, 2, 2, 2, 2]), 4).corners == [3]
+  expect pumped(cottage([2, 2, 2, 3, 2, 2]), 4).corners == [0]
+  expect pumped(cottage([3, 2, 2, 3, 2, 2]), 4).corners == [1]
+}
+
+test "a lift that tips the piano off a soft footing spares it" {
+  house = cottage([2, 2, 2, 2, 2, 2], strengths: [30, 30, 30, 30, 13, 30])
+  expect events(house, 4) == [:lift, :roll]
+}
+
+test "a piano that rolls onto soft ground can sink it far enough to crack its walls" {
+  house = cottage([3, 3, 3, 3, 3, 3], strengths: [30, 30, 30, 6, 30, 30], limit: 2)
+  expect events(house, 4) == [:lift, :roll, :sink, :sink, :crack]
+  expect pumped(house, 4).heights == [3, 3, 3, 1, 4, 3]
+}
+
+test "a footing stops at the bedrock, however much it carries" {
+  house = cottage([2, 2, 2, 2, 2, 2], strengths: [30, 30, 30, 1, 30, 30], limit: 3)
+  expect pumped(house, 4).heights == [2, 2, 2, 0, 3, 2]
+}
+
+test "a jack at the end of its travel can't be pumped, and nor can one that isn't there" {
+  house = cottage([7, 6, 6, 6, 6, 6])
+  expect not can_pump(house, 0) and can_pump(house, 5) and not can_pump(house, 6)
+}
+
+type Strength = Int where 4 <= it <= 16
+
+test "each beat is named for what changed in it" (
+  heights: [Height; 6],
+  strengths: [Strength; 6],
+  corner: Corner,
+) {
+  house =
+    cottage(heights.map(it => it), piano_corner: corner, strengths: strengths.map(it => Int(it)))
+  for jack in 0..6 {
+    if not can_pump(house, jack) { continue }
+    var before = house
+    for beat in pump(house, jack) {
+      rise = beat.house.heights.sum() - before.heights.sum()
+      expect (rise > 0) == (beat.event == :lift)
+      expect (rise < 0) == (beat.event == :sink)
+      expect (beat.house.cracks != before.cracks) == (beat.event == :crack)
+      expect (beat.house.corners != before.corners) == (beat.event == :roll)
+      before = beat.house
+    }
+  }
+}
