@@ -1,4 +1,5 @@
 import ./house { Height, House }
+import ./job { Job }
 import ./plan { Corner, Piece, Plan, grid_walls, room_jacks }
 
 // Two rooms side by side, on jacks A1 B1 C1 and A2 B2 C2, with a piano in the left one. Every wall
@@ -16,5 +17,19 @@ pub fn cottage(
     pieces: [Piece { kind: :piano, jacks: room_jacks(0, 3) }],
   }
 
-  House { plan: Frozen.of(plan), heights, corners: [piano_corner], cracks: List.filled(7, false) }
+  House.new(plan, heights, [piano_corner])
+}
+
+// What every job has to be, whether it was written by hand or made up.
+pub fn expect_sound(job: Job) {
+  start = job.start
+  expect not start.is_level() and start.crack_count() == 0
+  expect start.plan.walls.all(wall => start.slope(wall).abs() <= wall.limit)
+  for jack, load in start.loads() { expect load <= start.plan.strengths[jack] }
+  for index, piece in start.plan.pieces {
+    expect piece.jacks.all(jack => start.heights[jack] >= start.heights[start.jack_under(index)])
+  }
+
+  solved = job.replay(job.solution)
+  expect solved.pumps == job.solution and solved.stars(job.par()) == 3
 }

@@ -18,6 +18,12 @@ pub data House {
     and corners.size == plan.pieces.size
     and cracks.size == plan.walls.size
 
+// A house whose plaster is whole.
+pub fn House.new(take plan: Plan, take heights: List<Height>, take corners: List<Corner>) -> House {
+  cracks = List.filled(plan.walls.size, false)
+  House { plan: Frozen.of(plan), heights, corners, cracks }
+}
+
 // How much higher the wall's `from` end is than its `to` end.
 pub fn House.slope(self, wall: Wall) -> Int { @heights[wall.from] - @heights[wall.to] }
 

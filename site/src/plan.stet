@@ -52,9 +52,11 @@ pub fn Plan.weight(self) -> Int {
 }
 
 // Jacks are named like the cells of a spreadsheet, so A1 is at the back left.
-pub fn Plan.name_of(self, jack: Jack) -> Text {
-  "{Char(u8('A' + @column_of(jack)))}{@row_of(jack) + 1}"
+pub fn jack_name(jack: Jack, columns: Size) -> Text {
+  "{Char(u8('A' + jack % columns))}{jack / columns + 1}"
 }
+
+pub fn Plan.name_of(self, jack: Jack) -> Text { jack_name(jack, @columns) }
 
 // The walls of a grid, in the order that they're read on the plan: those along the back row, then
 // those that join it to the next row, and so on. `limit_of` is given each wall's position.

@@ -20,7 +20,7 @@ pub fn pump(before: House, jack: Jack) -> List<Beat> {
   claim is_lawful_run(result)
   claim is_at_rest(result[result.size - 1].house)
 
-  var house = before
+  var house = copy before
   house.heights[jack] += 1
   var beats: List<Beat> = [Beat { event: :lift, house }]
 

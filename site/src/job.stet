@@ -1,0 +1,58 @@
+// A job is a house to straighten, and an attempt is how far the player has got with it.
+import ./house { House }
+import ./plan { Jack }
+import ./pump { Beat, can_pump, pump }
+
+pub type Paint = sage | rose | sky | butter | lilac
+
+pub data Job {
+  id: Text,
+  title: Text,
+  brief: Text,
+  paint: Paint,
+  start: House,
+  // Pumps that level the house without a crack. Their number is the job's par.
+  solution: List<Jack>,
+}
+
+pub fn Job.par(self) -> Size { @solution.size }
+
+pub data Attempt { house: House, pumps: List<Jack> = [] }
+
+// Returns all that happened, which is nothing if the jack can't go up or the house is level
+// already.
+pub fn Attempt.pump(edit self, jack: Jack) -> ignorable List<Beat> {
+  claim result.is_empty() == (not can_pump(old @house, jack) or (old @house).is_level())
+  claim if result.is_empty() {
+    identical(self, old self)
+  } else {
+    @pumps == old @pumps + [jack] and identical(@house, result[result.size - 1].house)
+  }
+
+  if not can_pump(@house, jack) or @house.is_level() { return [] }
+  beats = pump(@house, jack)
+  @house = beats[beats.size - 1].house
+  @pumps.push(jack)
+  beats
+}
+
+// The attempt that these pumps lead to. Any that can't be made are passed over.
+pub fn Job.replay(self, pumps: [Jack]) -> Attempt {
+  var attempt = Attempt { house: @start }
+  for jack in pumps { attempt.pump(jack) }
+
+  attempt
+}
+
+pub type Stars = Int where 0 <= it <= 3
+
+// A level house earns one star, whole plaster a second, and doing both within par a third.
+pub fn Attempt.stars(self, par: Size) -> Stars {
+  claim (result >= 1) == @house.is_level()
+  claim (result >= 2) == (@house.is_level() and not @house.cracks.has(true))
+  claim (result == 3) == (result >= 2 and @pumps.size <= par)
+
+  if not @house.is_level() { return 0 }
+  if @house.crack_count() > 0 { return 1 }
+  if @pumps.size > par { 2 } else { 3 }
+}

@@ -1,0 +1,25 @@
+import ./helpers { cottage }
+
+// C1 is two notches low and C2 is one, so three pumps level it.
+const job = Job {
+  id: "test",
+  title: "Test",
+  brief: "",
+  paint: :sage,
+  start: cottage([3, 3, 1, 3, 3, 2]),
+  solution: [2, 2, 5],
+}
+
+test "stars are for a level house, whole plaster and par, in that order" {
+  expect job.replay([2, 2]).stars(3) == 0
+  expect job.replay([2, 2, 5]).stars(3) == 3
+  expect job.replay([2, 2, 5]).stars(2) == 2
+
+  // Raising B1 first leaves C1 three notches below it.
+  cracked = job.replay([1, 2, 2, 2, 0, 3, 4, 5, 5])
+  expect cracked.house.is_level() and cracked.stars(9) == 1
+}
+
+test "a level house takes no more pumps, and a jack that isn't there takes none" {
+  expect job.replay([2, 99, 2, 5, 0]).pumps == [2, 2, 5]
+}

@@ -1,0 +1,38 @@
+import ./house { House }
+import ./helpers { expect_sound }
+import ./pump { can_pump, pumped }
+
+test "every house starts crooked, whole and at rest, and its solution earns three stars" {
+  for job in jobs { expect_sound(job) }
+}
+
+test "no two houses share an id" { expect Set.of(jobs.map(job => job.id)).size == 12 }
+
+// Tries every sequence of pumps that cracks nothing, shortest first.
+fn fewest_pumps(start: House) -> Int {
+  var seen = Set.of([(start.heights, start.corners)])
+  var frontier: List<House> = [start], pumps = 0
+  while not frontier.any(house => house.is_level()) {
+    var next = List<House>()
+    for house in frontier {
+      for jack in 0..house.heights.size {
+        if not can_pump(house, jack) { continue }
+        after = pumped(house, jack)
+        if after.crack_count() > 0 or seen.has((after.heights, after.corners)) { continue }
+        seen.add((after.heights, after.corners))
+        next.push(after)
+      }
+    }
+
+    expect not next.is_empty()
+    frontier = next
+    pumps += 1
+  }
+
+  pumps
+}
+
+test "par is the fewest pumps that level each house without a crack" {
+  set_time_limit(5m)
+  for job in jobs { expect fewest_pumps(job.start) == job.par() }
+}

@@ -1,0 +1,45 @@
+// A job in a form that's easy to write by hand.
+import ./house { Height, House }
+import ./job { Job, Paint }
+import ./plan { Corner, Furniture, Jack, Piece, Plan, grid_walls, jack_name, room_jacks }
+
+// The numbers come in rows, as on the plan.
+pub data Survey {
+  id: Text,
+  title: Text,
+  brief: Text,
+  paint: Paint,
+  heights: List<List<Height>>,
+  strengths: List<List<Int>>,
+  // Rows of walls that run from side to side alternate with rows that run from back to front.
+  limits: List<List<Size>>,
+  // Each piece, the jack at the back left of its room, and the jack that it starts above.
+  furniture: List<(Furniture, Text, Text)>,
+  solution: Text,
+}
+
+pub fn Survey.job(self) -> Job {
+  columns = @heights[0].size
+  var pieces = List<Piece>(), corners = List<Corner>()
+  for (kind, room, above) in @furniture {
+    jacks = room_jacks(@jack_named(room), columns)
+    pieces.push(Piece { kind, jacks })
+    corners.push(jacks.find(@jack_named(above)) else panic("{above} isn't in room {room}"))
+  }
+
+  limits = @limits.flat_map(row => row)
+  walls = grid_walls(columns, @heights.size, index => limits[index])
+  plan = Plan { columns, strengths: @strengths.flat_map(row => row), walls, pieces }
+  start = House.new(plan, @heights.flat_map(row => row), corners)
+  solution = @solution.words().list().map(name => @jack_named(name))
+  Job { id: @id, title: @title, brief: @brief, paint: @paint, start, solution }
+}
+
+fn Survey.jack_named(self, name: Str) -> Jack {
+  columns = @heights[0].size
+  for jack in 0..columns * @heights.size {
+    if jack_name(jack, columns) == name { return jack }
+  }
+
+  panic("there's no jack {name}")
+}
