@@ -30,6 +30,15 @@ pub fn House.slope(self, wall: Wall) -> Int { @heights[wall.from] - @heights[wal
 // The jack that carries a piece of furniture, which is the one under its corner.
 pub fn House.jack_under(self, piece: Size) -> Jack { @plan.pieces[piece].jacks[@corners[piece]] }
 
+// Where to draw a piece, in bays from the back left jack, if it's to be `inset` from two walls.
+pub fn House.place_of(self, piece: Size, inset: F64) -> (F64, F64) {
+  room = @plan.pieces[piece].jacks[0]
+  corner = @corners[piece]
+  x = F64(@plan.column_of(room)) + (if corner is 1 | 2 { 1.0 - inset } else { inset })
+  y = F64(@plan.row_of(room)) + (if corner is 2 | 3 { 1.0 - inset } else { inset })
+  (x, y)
+}
+
 // The part of a wall's weight that's on one end, when that end is `rise` notches above the other.
 // A level wall is shared equally, and each notch moves a tonne to the higher end, until that has it
 // all.

@@ -13,6 +13,9 @@ pub type Corner = Int where 0 <= it < 4
 // A wall stands on two neighboring jacks, whose heights may differ by up to `limit`.
 pub data Wall { from: Jack, to: Jack, limit: Size }
 
+// Whether a wall runs from side to side, and not from back to front.
+pub fn Wall.runs_across(self) -> Bool { @to - @from == 1 }
+
 pub table Furniture | label: Str | weight: Int {
   bookcase          | "bookcase" | 2
   bathtub           | "bathtub"  | 3
@@ -80,4 +83,14 @@ pub fn grid_walls(columns: Size, rows: Size, limit_of: fn(Size) -> Size) -> List
 // The jacks under the corners of a room, clockwise from its back left.
 pub fn room_jacks(back_left: Jack, columns: Size) -> [Jack; 4] {
   [back_left, back_left + 1, back_left + columns + 1, back_left + columns]
+}
+
+// A word for how strong a footing is. Only its marked strength matters to the rules.
+pub type Soil = peat | clay | gravel
+
+// Soil is graded by what it can bear beyond its share of a level, empty house.
+pub fn Plan.soil_under(self, jack: Jack) -> Soil {
+  wall_count = @walls.count(wall => wall.from == jack or wall.to == jack)
+  spare = @strengths[jack] - wall_count * wall_weight / 2
+  if spare <= 2 { :peat } else if spare <= 5 { :clay } else { :gravel }
 }

@@ -1,0 +1,121 @@
+.blueprint {
+  container-type: inline-size;
+  border-radius: 14px;
+  color: #eaf3ff;
+  background:
+    linear-gradient(#ffffff0d 1px, transparent 1px) 0 0 / 100% 16px,
+    linear-gradient(90deg, #ffffff0d 1px, transparent 1px) 0 0 / 16px 100%,
+    #1f4670;
+  user-select: none;
+}
+
+/* Everything is sized in hundredths of a bay, so that any house fits the width. */
+.grid {
+  --bay: min(100cqw / (var(--across) + 0.8), 124px);
+  --unit: calc(var(--bay) / 100);
+  position: relative;
+  box-sizing: content-box;
+  width: calc(var(--across) * var(--bay));
+  height: calc(var(--deep) * var(--bay));
+  margin: 0 auto;
+  border: solid transparent;
+  border-width: calc(44 * var(--unit)) 0 calc(36 * var(--unit));
+  background: #ffffff0f padding-box;
+  line-height: 1;
+}
+
+.jack, .wall, .piece {
+  position: absolute;
+  left: calc(var(--x) * var(--bay));
+  top: calc(var(--y) * var(--bay));
+}
+
+/* The ring around a jack fills as its load nears what the soil can bear. */
+.jack {
+  --face: #f4f8fd;
+  --ring: #7fd6a4;
+  display: grid;
+  place-content: center;
+  gap: 0;
+  width: calc(60 * var(--unit));
+  height: calc(60 * var(--unit));
+  min-height: 0;
+  padding: 0;
+  translate: -50% -50%;
+  border: calc(4.5 * var(--unit)) solid transparent;
+  border-radius: 50%;
+  color: #16304d;
+  background:
+    linear-gradient(var(--face) 0 0) padding-box,
+    conic-gradient(var(--ring) var(--burden), #122c49 0) border-box;
+  line-height: 1;
+  text-align: center;
+  cursor: pointer;
+  touch-action: manipulation;
+  transition: scale 120ms;
+}
+.jack.clay { --face: #f3c9a0; --ring: #ffc04d; color: #452409; }
+.jack.peat { --face: #5b3a26; --ring: #ffc04d; color: #fff3e2; }
+.jack.overloaded { --face: #c0301c; --ring: #ff9b8a; color: white; }
+.jack:hover { scale: 1.07; }
+.jack:active { scale: 0.95; }
+.jack:focus-visible { outline: 3px solid white; outline-offset: 2px; }
+
+.name {
+  position: absolute;
+  left: calc(-10 * var(--unit));
+  top: calc(-11 * var(--unit));
+  color: #b9d3f0;
+  font-size: calc(11 * var(--unit));
+  font-weight: 700;
+}
+.height { font-size: calc(23 * var(--unit)); font-weight: 800; }
+.load { font-size: calc(12 * var(--unit)); font-weight: 600; }
+
+.wall {
+  --line: #b9d3f0;
+  display: grid;
+  place-content: center;
+  width: var(--bay);
+  height: 3px;
+  translate: 0 -50%;
+  background: var(--line);
+}
+.wall.deep { width: 3px; height: var(--bay); translate: -50% 0; }
+.wall.at-limit { --line: #ffc04d; }
+.wall.cracked { --line: #ff8571; }
+
+.limit {
+  padding: calc(2 * var(--unit)) calc(3 * var(--unit));
+  border: 1.5px solid var(--line);
+  border-radius: 6px;
+  background: #1f4670;
+  font-size: calc(12 * var(--unit));
+  font-weight: 700;
+}
+.at-limit .limit, .cracked .limit { background: var(--line); color: #2c1a00; }
+.limit :global(svg) { display: block; width: 1.1em; height: 1.1em; fill: currentColor; }
+
+.piece {
+  display: grid;
+  justify-items: center;
+  translate: -50% -50%;
+  color: #ffe9a8;
+  font-size: calc(11 * var(--unit));
+  font-weight: 700;
+  white-space: nowrap;
+  transition: left 450ms ease-in-out, top 450ms ease-in-out;
+}
+.piece :global(svg) { width: 1.8em; height: 1.8em; }
+
+.legend {
+  display: flex;
+  flex-wrap: wrap;
+  justify-content: center;
+  gap: 0 0.9rem;
+  margin: 0;
+  padding: 0 0.5rem 0.6rem;
+  color: #b9d3f0;
+  font-size: 0.75rem;
+}
+.legend b { color: white; }
