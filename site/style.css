@@ -33,6 +33,17 @@ main {
 .job h2 { margin: 0 0 0.2rem; font-size: 1.5rem; }
 .job p { margin: 0; color: var(--muted-foreground); }
 
+.scene {
+  --sky-high: light-dark(#a9d6ee, #16203c);
+  grid-area: scene;
+  position: relative;
+  overflow: hidden;
+  min-height: 460px;
+  max-height: 900px;
+  border-radius: 14px;
+  background: linear-gradient(var(--sky-high), light-dark(#f4f3dc, #44507a) 80%);
+}
+
 .panel { grid-area: panel; display: flex; flex-direction: column; gap: 0.75rem; }
 
 .tally { display: flex; margin: 0; }

@@ -1,15 +1,7 @@
-import test_tabs { BrowserTab, css, open_tab }
+import test_tabs { css, open_tab }
+import ./player { heights, pump, tally }
 
 with test_tabs
-
-fn pump(tab: BrowserTab, names: Str) {
-  for name in names.words() { tab.click("Pump {name}") }
-}
-
-fn heights(tab: BrowserTab) -> Text { tab.texts(css(".jack .height")).join(" ") }
-
-// The pumps, the par and the cracks.
-fn tally(tab: BrowserTab) -> Text { tab.texts(css(".tally dd")).join(" ") }
 
 test "the plan shows each height, load and limit, and a pump moves the loads" {
   tab = open_tab("/")

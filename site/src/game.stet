@@ -9,6 +9,7 @@ pub var attempt = Attempt { house: street.jobs[0].start }
 var history = undo.History<Attempt>.new()
 
 pub live shown = @attempt.house
+pub live depths = @job.depths(@attempt.pumps, @shown)
 pub live can_undo = @history.can_undo()
 pub live can_redo = @history.can_redo()
 

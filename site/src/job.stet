@@ -44,6 +44,15 @@ pub fn Job.replay(self, pumps: [Jack]) -> Attempt {
   attempt
 }
 
+// How far each footing has sunk, if these pumps have led to this house.
+pub fn Job.depths(self, pumps: [Jack], house: House) -> List<Int> {
+  var depths =
+    List.filled_by(house.heights.size, jack => @start.heights[jack] - house.heights[jack])
+  for jack in pumps { depths[jack] += 1 }
+
+  depths
+}
+
 pub type Stars = Int where 0 <= it <= 3
 
 // A level house earns one star, whole plaster a second, and doing both within par a third.

@@ -23,3 +23,9 @@ test "stars are for a level house, whole plaster and par, in that order" {
 test "a level house takes no more pumps, and a jack that isn't there takes none" {
   expect job.replay([2, 99, 2, 5, 0]).pumps == [2, 2, 5]
 }
+
+test "a footing's depth is the notches that it has lost" {
+  soft = Job { ..job, start: cottage([3, 3, 3, 3, 3, 2], strengths: [30, 30, 7, 30, 30, 30]) }
+  attempt = soft.replay([2, 2, 0])
+  expect soft.depths(attempt.pumps, attempt.house) == [0, 0, 2, 0, 0, 0]
+}

@@ -1,0 +1,49 @@
+// The house with its front cut away. Things are drawn from back to front, and from left to right.
+import ./house { House }
+import ./jacks { Jacks }
+import ./job { Paint }
+import ./plan { Jack }
+import ./pose { Pose, outline }
+import ./scenery { Scenery }
+import ./walls { WallPanel, WallPatterns }
+
+const boards_per_bay = 6
+
+pub view Cutaway(house: House, pose: Pose, paint: Paint) {
+  plan = house.plan
+
+  <svg
+    class="cutaway {paint.name}"
+    viewBox={pose.frame()}
+    preserveAspectRatio="xMidYMax meet"
+    role="img"
+    aria-label="A cutaway of the house, which is {if house.is_level() { "level" } else { "crooked" }}"
+  >
+    <defs><WallPatterns/></defs>
+    <Scenery pose={pose}/>
+    <Jacks house={house} pose={pose}/>
+    <g class="building">
+      for jack in 0..plan.jack_count() {
+        if plan.row_of(jack) < plan.rows() - 1 and plan.column_of(jack) < plan.columns - 1 {
+          <Floor pose={pose} back_left={jack}/>
+        }
+      }
+      for index in 0..plan.walls.size { <WallPanel house={house} pose={pose} index={index}/> }
+    </g>
+  </svg>
+}
+
+view Floor(pose: Pose, back_left: Jack) {
+  (x, y) = (F64(pose.plan.column_of(back_left)), F64(pose.plan.row_of(back_left)))
+  corners = [(x, y), (x + 1.0, y), (x + 1.0, y + 1.0), (x, y + 1.0)]
+  boards = List.filled_by(boards_per_bay, board => {
+    depth = y + F64(board) / F64(boards_per_bay)
+    "M{pose.floor_at(x, depth).pair()} L{pose.floor_at(x + 1.0, depth).pair()}"
+  })
+
+  <polygon
+    class="floor"
+    points={outline(corners.map(((across, deep)) => pose.floor_at(across, deep)))}
+  />
+  <path class="boards" d={boards.join(" ")}/>
+}

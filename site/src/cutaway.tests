@@ -1,0 +1,32 @@
+import test_tabs { BrowserTab, css, open_tab }
+import ./player { heights, pump }
+
+with test_tabs
+
+// The six numbers of an element's matrix. The last two are where its origin is drawn.
+fn transform_of(tab: BrowserTab, selector: Str) -> List<F64> {
+  transform = tab.attribute(css(selector), "transform") else panic("no transform")
+  numbers = transform.replace("matrix(", "").replace(")", "").words().list()
+  numbers.map(number => number.to_float() else panic("not a number"))
+}
+
+// How many notches a wall that runs from side to side is drawn as dropping, from left to right.
+fn drawn_drop(tab: BrowserTab, wall: Int) -> F64 {
+  (transform_of(tab, "#wall-{wall}")[1] * 210.0 / 17.0).round()
+}
+
+test "each wall slopes by the difference between its jacks, and shows its crack" {
+  tab = open_tab("/")
+  pump(tab, "A1 A1 C2")
+  expect heights(tab) == "6 3 2 4 3 3"
+  expect [0, 1, 5, 6].map(wall => drawn_drop(tab, wall)) == [3.0, 1.0, 1.0, 0.0]
+  expect tab.count(css(".crack")) == 1 and tab.count(css("#wall-0 .crack")) == 1
+}
+
+test "a jack in the cutaway can be pumped, and is marked with its load" {
+  tab = open_tab("/")
+  tab.click(css("#footing-2"))
+  expect heights(tab) == "4 3 3 4 3 2"
+  expect tab.texts(css(".footing .name")) == ["A1", "B1", "C1", "A2", "B2", "C2"]
+  expect tab.texts(css(".footing .load")) == ["7/15", "8/18", "7/15", "7/15", "9/18", "6/15"]
+}

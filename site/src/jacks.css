@@ -1,0 +1,24 @@
+.footing { --soil: #c9c2b2; --tag: #fffaf0; --ink: #3a2c22; cursor: pointer; }
+.footing.clay { --soil: #cf8a4e; --tag: #f3c9a0; }
+.footing.peat { --soil: #432a1b; --tag: #5b3a26; --ink: #fff3e2; }
+.footing.overloaded { --tag: #c0301c; --ink: white; }
+
+.reach { fill: transparent; stroke: none; }
+.soil { fill: var(--soil); stroke: #00000030; stroke-width: 2; transition: stroke 120ms; }
+.post { fill: #b98a55; }
+.ram { stroke: #dfe5ea; stroke-width: 11; stroke-linecap: butt; }
+.notches { stroke: #55616c; stroke-width: 11; stroke-linecap: butt; }
+.cap, .pad { fill: #5c6670; }
+.body { fill: #d6452b; transition: fill 120ms; }
+.handle { stroke: #2f3940; stroke-width: 5; transform-origin: 15px -12px; }
+.handle.stroking { animation: stroke 320ms ease-in-out; }
+.tag { fill: var(--tag); stroke-width: 1; }
+
+text { stroke: none; font-weight: 700; text-anchor: middle; }
+.name { fill: white; font-size: 16px; }
+.load { fill: var(--ink); font-size: 14px; }
+
+.footing:hover .body { fill: #ff6a45; }
+.footing:hover .soil { stroke: white; }
+
+@keyframes stroke { 45% { rotate: 52deg; } }
