@@ -4,7 +4,30 @@
 
 :root {
   --font-heading: "Iowan Old Style", "Palatino Linotype", Georgia, "Liberation Serif", serif;
-  --paper: light-dark(#f7f0e1, #1f1b19);
+}
+
+@media (prefers-color-scheme: light) {
+  :root {
+    --paper: #f7f0e1;
+    --secondary: #eadfc8;
+    --accent: #e0d2b4;
+    --border: #ddd0b6;
+    --muted-foreground: #5c5146;
+    --primary-text: #9a3018;
+    --sky-high: #a9d6ee;
+    --sky-low: #f4f3dc;
+  }
+}
+
+@media (prefers-color-scheme: dark) {
+  :root {
+    --paper: #1f1b19;
+    --secondary: #352e2a;
+    --accent: #443b35;
+    --border: #3d3530;
+    --sky-high: #16203c;
+    --sky-low: #44507a;
+  }
 }
 
 body { background: var(--paper); }
@@ -34,14 +57,13 @@ main {
 .job p { margin: 0; color: var(--muted-foreground); }
 
 .scene {
-  --sky-high: light-dark(#a9d6ee, #16203c);
   grid-area: scene;
   position: relative;
   overflow: hidden;
   min-height: 460px;
   max-height: 900px;
   border-radius: 14px;
-  background: linear-gradient(var(--sky-high), light-dark(#f4f3dc, #44507a) 80%);
+  background: linear-gradient(var(--sky-high), var(--sky-low) 80%);
 }
 
 .panel { grid-area: panel; display: flex; flex-direction: column; gap: 0.75rem; }

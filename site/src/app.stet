@@ -31,12 +31,16 @@ view Tally() {
   <dl class="tally">
     <div class.over={game.attempt.pumps.size > game.job.par()}>
       <dt>"Pumps"</dt>
-      <dd id="pumps">{game.attempt.pumps.size}</dd>
+      <dd>{game.attempt.pumps.size}</dd>
     </div>
-    <div><dt>"Par"</dt><dd id="par">{game.job.par()}</dd></div>
+    <div><dt>"Par"</dt><dd>{game.job.par()}</dd></div>
     <div class.over={game.shown.crack_count() > 0}>
       <dt>"Cracks"</dt>
-      <dd id="cracks">{game.shown.crack_count()}</dd>
+      <dd>{game.shown.crack_count()}</dd>
+    </div>
+    <div>
+      <dt>"Doors free"</dt>
+      <dd>"{game.shown.free_door_count()}/{game.shown.plan.door_count()}"</dd>
     </div>
   </dl>
 }

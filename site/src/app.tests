@@ -14,7 +14,7 @@ test "the plan shows each height, load and limit, and a pump moves the loads" {
   expect heights(tab) == "4 3 3 4 3 2"
   expect tab.texts(css(".jack .load")) == ["7/15", "8/18", "7/15", "7/15", "9/18", "6/15"]
   expect tab.attribute(css(".piece"), "aria-label") == "The bookcase, 2 tonnes on C2"
-  expect tally(tab) == "1 6 0"
+  expect tally(tab) == "1 6 0 2/3"
 }
 
 test "a wall is marked at its limit, cracks past it, and is mended only by Undo" {
@@ -23,10 +23,10 @@ test "a wall is marked at its limit, cracks past it, and is mended only by Undo"
   expect tab.attribute(css(".wall.at-limit"), "aria-label") == "Wall A1 to B1, limit 2"
   pump(tab, "A1 B1")
   expect tab.attribute(css(".wall.cracked"), "aria-label") == "Wall A1 to B1, cracked"
-  expect tally(tab) == "3 6 1"
+  expect tally(tab) == "3 6 1 0/3"
   tab.click("Undo")
   tab.click("Undo")
-  expect tally(tab) == "1 6 0"
+  expect tally(tab) == "1 6 0 1/3"
 }
 
 test "Redo and Restart can be undone, and a new pump forgets what could be redone" {
@@ -39,7 +39,7 @@ test "Redo and Restart can be undone, and a new pump forgets what could be redon
   tab.click("Undo")
   expect heights(tab) == "4 3 3 4 3 2"
   tab.click("Redo")
-  expect heights(tab) == "4 3 3 4 3 3" and tally(tab) == "2 6 0"
+  expect heights(tab) == "4 3 3 4 3 3" and tally(tab) == "2 6 0 2/3"
   pump(tab, "B1")
   expect tab.is_disabled("Redo")
 }

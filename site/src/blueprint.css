@@ -11,7 +11,7 @@
 
 /* Everything is sized in hundredths of a bay, so that any house fits the width. */
 .grid {
-  --bay: min(100cqw / (var(--across) + 0.8), 124px);
+  --bay: min(100cqw / (var(--across) + 0.8), 132px);
   --unit: calc(var(--bay) / 100);
   position: relative;
   box-sizing: content-box;
@@ -19,7 +19,7 @@
   height: calc(var(--deep) * var(--bay));
   margin: 0 auto;
   border: solid transparent;
-  border-width: calc(44 * var(--unit)) 0 calc(36 * var(--unit));
+  border-width: calc(42 * var(--unit)) 0 calc(39 * var(--unit));
   background: #ffffff0f padding-box;
   line-height: 1;
 }
@@ -37,8 +37,8 @@
   display: grid;
   place-content: center;
   gap: 0;
-  width: calc(60 * var(--unit));
-  height: calc(60 * var(--unit));
+  width: calc(64 * var(--unit));
+  height: calc(64 * var(--unit));
   min-height: 0;
   padding: 0;
   translate: -50% -50%;
@@ -61,16 +61,9 @@
 .jack:active { scale: 0.95; }
 .jack:focus-visible { outline: 3px solid white; outline-offset: 2px; }
 
-.name {
-  position: absolute;
-  left: calc(-10 * var(--unit));
-  top: calc(-11 * var(--unit));
-  color: #b9d3f0;
-  font-size: calc(11 * var(--unit));
-  font-weight: 700;
-}
-.height { font-size: calc(23 * var(--unit)); font-weight: 800; }
-.load { font-size: calc(12 * var(--unit)); font-weight: 600; }
+.name { font-size: calc(10.5 * var(--unit)); font-weight: 600; opacity: 0.8; }
+.height { font-size: calc(22 * var(--unit)); font-weight: 800; }
+.load { font-size: calc(11.5 * var(--unit)); font-weight: 700; }
 
 .wall {
   --line: #b9d3f0;

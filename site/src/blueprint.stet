@@ -70,7 +70,7 @@ view WallMark(house: House, index: Size) {
 view PieceMark(house: House, index: Size) {
   plan = house.plan
   kind = plan.pieces[index].kind
-  (x, y) = house.place_of(index, 0.36)
+  (x, y) = house.place_of(index, 0.37)
 
   <div
     class="piece"

@@ -4,6 +4,8 @@ import ./jacks { Jacks }
 import ./job { Paint }
 import ./plan { Jack }
 import ./pose { Pose, outline }
+import ./furniture { PieceOnFloor }
+import ./roof { Attic, RoofPatterns, Tiles }
 import ./scenery { Scenery }
 import ./walls { WallPanel, WallPatterns }
 
@@ -19,16 +21,26 @@ pub view Cutaway(house: House, pose: Pose, paint: Paint) {
     role="img"
     aria-label="A cutaway of the house, which is {if house.is_level() { "level" } else { "crooked" }}"
   >
-    <defs><WallPatterns/></defs>
+    <defs><WallPatterns/><RoofPatterns/></defs>
     <Scenery pose={pose}/>
     <Jacks house={house} pose={pose}/>
     <g class="building">
+      <Attic pose={pose}/>
       for jack in 0..plan.jack_count() {
         if plan.row_of(jack) < plan.rows() - 1 and plan.column_of(jack) < plan.columns - 1 {
           <Floor pose={pose} back_left={jack}/>
         }
       }
-      for index in 0..plan.walls.size { <WallPanel house={house} pose={pose} index={index}/> }
+      for index, wall in plan.walls key index {
+        <WallPanel house={house} pose={pose} index={index}/>
+
+        // A room's furniture comes just after its left wall, and so behind its other two.
+        if not wall.runs_across()
+            and plan.pieces.find_where(piece => piece.jacks[0] == wall.from) is some(piece) {
+          <PieceOnFloor pose={pose} index={piece}/>
+        }
+      }
+      <Tiles pose={pose}/>
     </g>
   </svg>
 }

@@ -30,3 +30,20 @@ test "a jack in the cutaway can be pumped, and is marked with its load" {
   expect tab.texts(css(".footing .name")) == ["A1", "B1", "C1", "A2", "B2", "C2"]
   expect tab.texts(css(".footing .load")) == ["7/15", "8/18", "7/15", "7/15", "9/18", "6/15"]
 }
+
+test "a door is stuck until its two jacks are at the same height" {
+  tab = open_tab("/")
+  expect tab.count(css(".door")) == 3 and tab.count(css(".door.stuck")) == 2
+  expect tab.count(css("#wall-1 .door.stuck")) == 1 and tab.count(css("#wall-3 .door.stuck")) == 0
+  pump(tab, "C1 B2")
+  expect tab.count(css("#wall-1 .door.stuck")) == 0 and tab.count(css("#wall-3 .door.stuck")) == 1
+}
+
+test "furniture is drawn in the corner that it has rolled to" {
+  tab = open_tab("/")
+
+  // That's 0.24 of a bay in from C1, and then from C2: 1.76 bays across, and 0.76 or 0.24 back.
+  expect transform_of(tab, ".bookcase")[4] == 424.3
+  pump(tab, "C1")
+  expect transform_of(tab, ".bookcase")[4] == 386.9
+}

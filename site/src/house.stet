@@ -27,6 +27,13 @@ pub fn House.new(take plan: Plan, take heights: List<Height>, take corners: List
 // How much higher the wall's `from` end is than its `to` end.
 pub fn House.slope(self, wall: Wall) -> Int { @heights[wall.from] - @heights[wall.to] }
 
+// A door swings free when its wall is square, and is stuck otherwise.
+pub fn House.is_square(self, wall: Wall) -> Bool { @slope(wall) == 0 }
+
+pub fn House.free_door_count(self) -> Size {
+  @plan.walls.count(wall => @plan.has_door(wall) and @is_square(wall))
+}
+
 // The jack that carries a piece of furniture, which is the one under its corner.
 pub fn House.jack_under(self, piece: Size) -> Jack { @plan.pieces[piece].jacks[@corners[piece]] }
 

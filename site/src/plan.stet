@@ -94,3 +94,23 @@ pub fn Plan.soil_under(self, jack: Jack) -> Soil {
   spare = @strengths[jack] - wall_count * wall_weight / 2
   if spare <= 2 { :peat } else if spare <= 5 { :clay } else { :gravel }
 }
+
+// Where a wall is, for someone who looks in from the front right.
+pub type Side = far | inner | near
+
+pub fn Plan.side_of(self, wall: Wall) -> Side {
+  (line, last) = if wall.runs_across() {
+    (@row_of(wall.from), @rows() - 1)
+  } else {
+    (@column_of(wall.from), @columns - 1)
+  }
+
+  if line == 0 { :far } else if line == last { :near } else { :inner }
+}
+
+// There's a door in each bay of the back wall, and between rooms that are side by side.
+pub fn Plan.has_door(self, wall: Wall) -> Bool {
+  @side_of(wall) == (if wall.runs_across() { :far } else { :inner })
+}
+
+pub fn Plan.door_count(self) -> Size { @walls.count(wall => @has_door(wall)) }

@@ -35,6 +35,10 @@ pub data Pose {
   heights: List<F64>,
   // How many notches each footing has sunk since the job began.
   depths: List<F64>,
+  // Where each piece of furniture is on the floor.
+  places: List<Point>,
+  // How far open each wall's door is, from 0 to 1.
+  swings: List<F64>,
 }
 
 pub fn Pose.of(house: House, depths: [Int]) -> Pose {
@@ -42,6 +46,11 @@ pub fn Pose.of(house: House, depths: [Int]) -> Pose {
     plan: house.plan,
     heights: house.heights.map(height => F64(height)),
     depths: depths.map(depth => F64(depth)),
+    places: List.filled_by(house.corners.size, piece => {
+      (x, y) = house.place_of(piece, 0.24)
+      Point { x, y }
+    }),
+    swings: house.plan.walls.map(wall => if house.is_square(wall) { 1.0 } else { 0.0 }),
   }
 }
 

@@ -1,29 +1,17 @@
 // The walls in the cutaway. Each is drawn square, with its origin on the floor at its left end, and
 // a transform then racks it to fit its two jacks. Only the back and left walls stand at full
 // height.
+import ./door { Door }
 import ./house { House }
-import ./plan { Plan, Wall }
 import ./pose { Pose, bay_width, matrix, wall_height }
 
 // A wall that runs from front to back is drawn this long, before it's foreshortened.
 const deep_length = 150.0
 const stub_height = 22.0
 
-type Side = far | inner | near
-
-fn side_of(plan: Plan, wall: Wall) -> Side {
-  (line, last) = if wall.runs_across() {
-    (plan.row_of(wall.from), plan.rows() - 1)
-  } else {
-    (plan.column_of(wall.from), plan.columns - 1)
-  }
-
-  if line == 0 { :far } else if line == last { :near } else { :inner }
-}
-
 pub view WallPanel(house: House, pose: Pose, index: Size) {
   wall = house.plan.walls[index]
-  side = side_of(house.plan, wall)
+  side = house.plan.side_of(wall)
   (left, right) = if wall.runs_across() { (wall.from, wall.to) } else { (wall.to, wall.from) }
   length = if wall.runs_across() { bay_width } else { deep_length }
   origin = pose.floor_above(left)
@@ -39,7 +27,19 @@ pub view WallPanel(house: House, pose: Pose, index: Size) {
       :inner => <Stub length={length} is_outside={false}/>
       :near => <Stub length={length} is_outside={true}/>
     }
-    if house.cracks[index] { <Crack is_tall={side == :far} at={length * 0.78}/> }
+    if house.cracks[index] {
+      <Crack is_tall={side == :far} at={if wall.runs_across() { 97 } else { 136 }}/>
+    }
+    if house.plan.has_door(wall) {
+      <g transform="translate({if wall.runs_across() { 104 } else { 51 }} 0)">
+        <Door
+          rack={pose.heights[left] - pose.heights[right]}
+          swing={pose.swings[index]}
+          is_stuck={not house.is_square(wall)}
+          is_deep={not wall.runs_across()}
+        />
+      </g>
+    }
   </g>
 }
 
@@ -48,7 +48,7 @@ view FullWall(length: F64, has_picture: Bool) {
   <rect class="stripes" y={-wall_height} width={length} height={wall_height}/>
   <rect class="trim" y="-9" width={length} height="9"/>
   <rect class="trim" y={-wall_height} width={length} height="7"/>
-  <g transform="translate({if has_picture { 26 } else { 44 }} -106)">
+  <g transform="translate({if has_picture { 20 } else { 44 }} -106)">
     <rect class="trim" x="-4" y="-4" width="54" height="64"/>
     <rect class="glass" width="46" height="56"/>
     <path class="bars" d="M23 0 v56 M0 26 h46"/>
@@ -77,7 +77,7 @@ view Stub(length: F64, is_outside: Bool) {
   <rect class="shade" y={-stub_height} width={length} height={stub_height}/>
 }
 
-view Crack(is_tall: Bool, at: F64) {
+view Crack(is_tall: Bool, at: Int) {
   <g class="crack" transform="translate({at} 0)">
     if is_tall {
       <path d="M-4 -136 l-9 20 l11 12 l-10 22 l12 16 l-7 20 l13 15 l-5 31 l-1 -29 l-15 -16 l6 -20 l-13 -16 l10 -21 l-11 -13 l8 -21 z"/>
