@@ -77,3 +77,7 @@ main {
 
 .tools { display: flex; gap: 0.4rem; }
 .tools button { flex: 1; padding-inline: 0.4rem; touch-action: manipulation; }
+
+@media (prefers-reduced-motion: reduce) {
+  * { animation: none !important; transition: none !important; }
+}

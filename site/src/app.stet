@@ -1,9 +1,8 @@
 // The page: a house to straighten, and the panel that it's straightened from.
 import icons { Icon }
 import ./blueprint { Blueprint }
-import ./cutaway { Cutaway }
 import ./game
-import ./pose { Pose }
+import ./scene { Scene }
 
 view Page() {
   <div class="page">
@@ -15,9 +14,7 @@ view Page() {
         <h2>{game.job.title}</h2>
         <p>{game.job.brief}</p>
       </hgroup>
-      <div class="scene">
-        <Cutaway house={game.shown} pose={Pose.of(game.shown, game.depths)} paint={game.job.paint}/>
-      </div>
+      <div class="scene"><Scene key={game.job.id}/></div>
       <div class="panel">
         <Tally/>
         <Blueprint house={game.shown}/>

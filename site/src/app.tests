@@ -1,4 +1,4 @@
-import test_tabs { css, open_tab }
+import test_tabs { css, open_tab, wait }
 import ./player { heights, pump, tally }
 
 with test_tabs
@@ -42,4 +42,15 @@ test "Redo and Restart can be undone, and a new pump forgets what could be redon
   expect heights(tab) == "4 3 3 4 3 3" and tally(tab) == "2 6 0 2/3"
   pump(tab, "B1")
   expect tab.is_disabled("Redo")
+}
+
+test "a jack rises before the furniture rolls, and Undo in between leaves nothing to come" {
+  tab = open_tab("/")
+  tab.click("Pump C1")
+  expect heights(tab) == "4 3 3 4 3 2"
+  expect tab.attribute(css(".piece"), "aria-label") == "The bookcase, 2 tonnes on C1"
+  tab.click("Undo")
+  wait(2s)
+  expect heights(tab) == "4 3 2 4 3 2"
+  expect tab.attribute(css(".piece"), "aria-label") == "The bookcase, 2 tonnes on C1"
 }

@@ -1,4 +1,4 @@
-import test_tabs { BrowserTab, css, open_tab }
+import test_tabs { BrowserTab, css, open_tab, wait }
 import ./player { heights, pump }
 
 with test_tabs
@@ -26,6 +26,7 @@ test "each wall slopes by the difference between its jacks, and shows its crack"
 test "a jack in the cutaway can be pumped, and is marked with its load" {
   tab = open_tab("/")
   tab.click(css("#footing-2"))
+  wait(1s)
   expect heights(tab) == "4 3 3 4 3 2"
   expect tab.texts(css(".footing .name")) == ["A1", "B1", "C1", "A2", "B2", "C2"]
   expect tab.texts(css(".footing .load")) == ["7/15", "8/18", "7/15", "7/15", "9/18", "6/15"]
@@ -46,4 +47,18 @@ test "furniture is drawn in the corner that it has rolled to" {
   expect transform_of(tab, ".bookcase")[4] == 424.3
   pump(tab, "C1")
   expect transform_of(tab, ".bookcase")[4] == 386.9
+}
+
+test "the house glides to its new shape, unless the device asks for less motion" {
+  tab = open_tab("/")
+  tab.click("Pump B1")
+  wait(50ms)
+  expect drawn_drop(tab, 0) == 1.0
+  wait(1s)
+  expect drawn_drop(tab, 0) == 0.0
+
+  tab.set_reduced_motion(true)
+  tab.click("Undo")
+  wait(50ms)
+  expect drawn_drop(tab, 0) == 1.0
 }

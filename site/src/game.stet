@@ -1,5 +1,7 @@
 // The job in hand, and all that the player can do to it.
 import extra/undo
+import ./house { House }
+import ./pump { Beat, Event }
 import ./job { Attempt, Job }
 import ./plan { Jack }
 import ./street
@@ -8,23 +10,56 @@ pub var job: Job = street.jobs[0]
 pub var attempt = Attempt { house: street.jobs[0].start }
 var history = undo.History<Attempt>.new()
 
-pub live shown = @attempt.house
+// A pump counts at once, but what it sets off is shown a beat at a time. This is the current beat.
+var playing: House? = none
+
+pub live shown = @playing else @attempt.house
 pub live depths = @job.depths(@attempt.pumps, @shown)
 pub live can_undo = @history.can_undo()
 pub live can_redo = @history.can_redo()
 
 pub fn pump(jack: Jack) {
   before = @attempt
-  if @attempt.pump(jack).is_empty() { return }
+  beats = @attempt.pump(jack)
+  if beats.is_empty() { return }
   @history.record(before)
+  play(beats)
 }
 
-pub fn take_back() { @history.undo(edit @attempt) }
+action play(beats: List<Beat>) {
+  restart if running
 
-pub fn redo() { @history.redo(edit @attempt) }
+  for beat in beats {
+    @playing = beat.house
+    await sleep(time_to_show(beat.event))
+  }
+
+  @playing = none
+}
+
+table time_to_show(event: Event) -> Duration {
+  :lift  => 260ms
+  :crack => 300ms
+  :roll  => 480ms
+  :sink  => 420ms
+}
+
+fn stop_playing() {
+  play.stop()
+  @playing = none
+}
+
+pub fn take_back() {
+  if @history.undo(edit @attempt) { stop_playing() }
+}
+
+pub fn redo() {
+  if @history.redo(edit @attempt) { stop_playing() }
+}
 
 // Starting over is a step like any other, so Undo takes it back.
 pub fn start_over() {
   fresh = Attempt { house: @job.start }
   @history.change(edit @attempt, it => it = fresh)
+  stop_playing()
 }
