@@ -54,3 +54,33 @@ test "a jack rises before the furniture rolls, and Undo in between leaves nothin
   expect heights(tab) == "4 3 2 4 3 2"
   expect tab.attribute(css(".piece"), "aria-label") == "The bookcase, 2 tonnes on C1"
 }
+
+test "pointing at a jack forecasts its pump, and the report afterward agrees" {
+  tab = open_tab("/")
+  tab.hover("Pump C1")
+  expect tab.texts(css("#forecast")) == ["If C1 goes up, the bookcase rolls to C2."]
+
+  // C1 gains two tonnes of wall but loses the bookcase, so only B1 and C2 change.
+  expect tab.texts(css(".change")) == ["−1 t", "+1 t"]
+  expect tab.texts(css("#jack-1 .change")) == ["−1 t"]
+  pump(tab, "C1")
+  expect tab.texts(css("#report"))
+    == ["C1 goes up a notch, the bookcase rolls to C2 and a door swings free."]
+  tab.hover(css("h1"))
+  expect tab.count(css("#forecast, .change")) == 0
+}
+
+test "a pump that would crack a wall marks that wall first" {
+  tab = open_tab("/")
+  pump(tab, "A1")
+  expect tab.texts(css("#forecast")) == ["If A1 goes up, wall A1–B1 cracks."]
+  expect tab.attribute(css(".wall.doomed"), "aria-label") == "Wall A1 to B1, limit 2"
+}
+
+test "a jack at the top of its travel says so, and costs no pump" {
+  tab = open_tab("/")
+  pump(tab, "A1 A1 A1")
+  tab.click(css("#footing-0"))
+  expect heights(tab) == "7 3 2 4 3 2" and tally(tab) == "3 6 2 1/3"
+  expect tab.texts(css("#forecast")) == ["A1 won't go any higher."]
+}

@@ -57,13 +57,31 @@
 .jack.clay { --face: #f3c9a0; --ring: #ffc04d; color: #452409; }
 .jack.peat { --face: #5b3a26; --ring: #ffc04d; color: #fff3e2; }
 .jack.overloaded { --face: #c0301c; --ring: #ff9b8a; color: white; }
-.jack:hover { scale: 1.07; }
+.jack[aria-disabled="true"] { opacity: 1; cursor: default; }
+.jack.aimed { scale: 1.06; }
 .jack:active { scale: 0.95; }
 .jack:focus-visible { outline: 3px solid white; outline-offset: 2px; }
 
 .name { font-size: calc(10.5 * var(--unit)); font-weight: 600; opacity: 0.8; }
 .height { font-size: calc(22 * var(--unit)); font-weight: 800; }
 .load { font-size: calc(11.5 * var(--unit)); font-weight: 700; }
+
+.change {
+  position: absolute;
+  left: 50%;
+  top: calc(-13 * var(--unit));
+  translate: -50% 0;
+  padding: calc(2 * var(--unit)) calc(5 * var(--unit));
+  border-radius: 1em;
+  color: #10283f;
+  background: #a9e6ff;
+  font-size: calc(11 * var(--unit));
+  font-weight: 800;
+  white-space: nowrap;
+  pointer-events: none;
+}
+.change.gain { background: #ffe08a; }
+.change.sinks { background: #d6301a; color: white; }
 
 .wall {
   --line: #b9d3f0;
@@ -76,7 +94,8 @@
 }
 .wall.deep { width: 3px; height: var(--bay); translate: -50% 0; }
 .wall.at-limit { --line: #ffc04d; }
-.wall.cracked { --line: #ff8571; }
+.wall.cracked, .wall.doomed { --line: #ff8571; }
+.doomed .limit { animation: tremble 160ms infinite alternate; }
 
 .limit {
   padding: calc(2 * var(--unit)) calc(3 * var(--unit));
@@ -86,7 +105,7 @@
   font-size: calc(12 * var(--unit));
   font-weight: 700;
 }
-.at-limit .limit, .cracked .limit { background: var(--line); color: #2c1a00; }
+.at-limit .limit, .doomed .limit, .cracked .limit { background: var(--line); color: #2c1a00; }
 .limit :global(svg) { display: block; width: 1.1em; height: 1.1em; fill: currentColor; }
 
 .piece {
@@ -112,3 +131,5 @@
   font-size: 0.75rem;
 }
 .legend b { color: white; }
+
+@keyframes tremble { from { rotate: -9deg; } to { rotate: 9deg; } }

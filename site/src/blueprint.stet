@@ -1,6 +1,7 @@
 // The house from above, with every number that the rules go by, and a button for each jack.
 // Positions are counted in bays from the back left jack, and blueprint.css turns them into lengths.
 import icons { Icon }
+import ./pump { can_pump }
 import ./game
 import ./house { House }
 import ./plan { Furniture, Jack, Plan }
@@ -37,11 +38,27 @@ view JackButton(house: House, jack: Jack, load: Int) {
     style.--burden="{min(100, 100 * load / strength)}%"
     aria-label="Pump {name}"
     aria-description="Height {height}, carrying {load} tonnes on soil that bears {strength}"
+    aria-disabled={house.is_level() or not can_pump(house, jack)}
+    class.aimed={game.aimed == jack}
     on.click={game.pump(jack)}
+    on.pointerenter={game.aim(jack)}
+    on.pointerleave={game.stop_aiming(jack)}
+    on.focus={game.aim(jack)}
+    on.blur={game.stop_aiming(jack)}
   >
     <span class="name">{name}</span>
     <span class="height">{height}</span>
     <span class="load">"{load}/{strength}"</span>
+    if game.forecast is some(forecast) {
+      change = forecast.after().loads()[jack] - load
+      if forecast.notches_sunk(jack) > 0 {
+        <span class="change sinks">"sinks"</span>
+      } else if change != 0 {
+        <span class="change" class.gain={change > 0}>
+          "{if change > 0 { "+" } else { "−" }}{change.abs()} t"
+        </span>
+      }
+    }
   </button>
 }
 
@@ -55,6 +72,7 @@ view WallMark(house: House, index: Size) {
     class="wall"
     class.deep={not wall.runs_across()}
     class.at-limit={house.slope(wall).abs() == wall.limit and not is_cracked}
+    class.doomed={game.forecast is some(forecast) and forecast.cracks_wall(index)}
     class.cracked={is_cracked}
     style.--x={plan.column_of(wall.from)}
     style.--y={plan.row_of(wall.from)}

@@ -2,6 +2,7 @@
 import extra/undo
 import ./house { House }
 import ./pump { Beat, Event }
+import ./outcome { Outcome }
 import ./job { Attempt, Job }
 import ./plan { Jack }
 import ./street
@@ -13,15 +14,38 @@ var history = undo.History<Attempt>.new()
 // A pump counts at once, but what it sets off is shown a beat at a time. This is the current beat.
 var playing: House? = none
 
+// The jack that the pointer or the keyboard's focus is on.
+pub var aimed: Jack? = none
+
 pub live shown = @playing else @attempt.house
 pub live depths = @job.depths(@attempt.pumps, @shown)
 pub live can_undo = @history.can_undo()
 pub live can_redo = @history.can_redo()
+pub live is_level = @playing is none and @attempt.house.is_level()
+pub live latest = @job.last_outcome(@attempt.pumps)
+
+// There's no forecast while a pump is playing out, since it wouldn't fit the numbers on the plan.
+pub live forecast: Outcome? = if @playing is none and not @is_level and @aimed is some(jack) {
+  Outcome.of(@attempt.house, jack)
+} else {
+  none
+}
+
+pub fn aim(jack: Jack) { @aimed = jack }
+
+pub fn stop_aiming(jack: Jack) {
+  if @aimed == jack { @aimed = none }
+}
 
 pub fn pump(jack: Jack) {
   before = @attempt
   beats = @attempt.pump(jack)
-  if beats.is_empty() { return }
+  if beats.is_empty() {
+    // This has the page say why, even to a finger, which never hovers.
+    @aimed = jack
+    return
+  }
+
   @history.record(before)
   play(beats)
 }

@@ -18,7 +18,7 @@ text { stroke: none; font-weight: 700; text-anchor: middle; }
 .name { fill: white; font-size: 16px; }
 .load { fill: var(--ink); font-size: 14px; }
 
-.footing:hover .body { fill: #ff6a45; }
-.footing:hover .soil { stroke: white; }
+.aimed .body { fill: #ff6a45; }
+.aimed .soil { stroke: white; }
 
 @keyframes stroke { 45% { rotate: 52deg; } }

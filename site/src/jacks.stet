@@ -27,7 +27,10 @@ view JackOnSoil(pose: Pose, jack: Jack, load: Int) {
     class.overloaded={load > plan.strengths[jack]}
     transform="translate({ground.pair()})"
     role="presentation"
+    class.aimed={game.aimed == jack}
     on.click={game.pump(jack)}
+    on.pointerenter={game.aim(jack)}
+    on.pointerleave={game.stop_aiming(jack)}
   >
     <rect class="reach" x="-34" y="-70" width="68" height="100"/>
     <ellipse class="soil" rx="44" ry="15"/>

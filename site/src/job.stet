@@ -1,5 +1,6 @@
 // A job is a house to straighten, and an attempt is how far the player has got with it.
 import ./house { House }
+import ./outcome { Outcome }
 import ./plan { Jack }
 import ./pump { Beat, can_pump, pump }
 
@@ -42,6 +43,12 @@ pub fn Job.replay(self, pumps: [Jack]) -> Attempt {
   for jack in pumps { attempt.pump(jack) }
 
   attempt
+}
+
+// What came of the last of these pumps.
+pub fn Job.last_outcome(self, pumps: [Jack]) -> Outcome? {
+  last = try pumps.last()
+  Outcome.of(@replay(pumps[..pumps.size - 1]).house, last)
 }
 
 // How far each footing has sunk, if these pumps have led to this house.

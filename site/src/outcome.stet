@@ -1,0 +1,72 @@
+// All that comes of one pump, to report after it or to forecast before it.
+import ./house { House }
+import ./plan { Jack }
+import ./pump { Beat, can_pump, pump }
+
+pub data Outcome { before: House, jack: Jack, beats: List<Beat> }
+
+pub fn Outcome.of(before: House, jack: Jack) -> Outcome? {
+  if not can_pump(before, jack) { return none }
+  Outcome { before, jack, beats: pump(before, jack) }
+}
+
+pub fn Outcome.after(self) -> read House { @beats[@beats.size - 1].house }
+
+pub fn Outcome.notches_sunk(self, jack: Jack) -> Int {
+  @beats[0].house.heights[jack] - @after().heights[jack]
+}
+
+pub fn Outcome.cracks_wall(self, wall: Size) -> Bool {
+  @after().cracks[wall] and not @before.cracks[wall]
+}
+
+pub fn Outcome.does_harm(self) -> Bool { @beats.any(beat => beat.event is :sink | :crack) }
+
+pub fn Outcome.report(self) -> Text {
+  var clauses = ["{@before.plan.name_of(@jack)} goes up a notch"] + @mishaps()
+  freed = @before.plan.walls.count(
+    wall => @before.plan.has_door(wall) and @after().is_square(wall) and not @before.is_square(wall)
+  )
+  if freed == 1 { clauses.push("a door swings free") }
+  if freed > 1 { clauses.push("{freed} doors swing free") }
+  "{listed(clauses)}."
+}
+
+pub fn Outcome.forecast(self) -> Text {
+  mishaps = @mishaps()
+  result = if mishaps.is_empty() { "nothing rolls, sinks or cracks" } else { listed(mishaps) }
+  "If {@before.plan.name_of(@jack)} goes up, {result}."
+}
+
+// A clause for each roll, crack and sinking, in the order that they happen.
+fn Outcome.mishaps(self) -> List<Text> {
+  plan = @before.plan
+  var clauses = List<Text>()
+  for i in 1..@beats.size {
+    (was, now) = (@beats[i - 1].house, @beats[i].house)
+    for index, piece in plan.pieces {
+      if now.corners[index] == was.corners[index] { continue }
+      clauses.push("the {piece.kind.label} rolls to {plan.name_of(now.jack_under(index))}")
+    }
+
+    for index, wall in plan.walls {
+      if now.cracks[index] == was.cracks[index] { continue }
+      clauses.push("wall {plan.name_of(wall.from)}–{plan.name_of(wall.to)} cracks")
+    }
+
+    // A footing that sinks several notches is mentioned once, with the load that began it.
+    for jack, load in was.loads() {
+      if now.heights[jack] == was.heights[jack] { continue }
+      if was.heights[jack] != @beats[0].house.heights[jack] { continue }
+      notches = @notches_sunk(jack).with_noun("notch", "notches")
+      clauses.push("{plan.name_of(jack)} sinks {notches} under {load} tonnes")
+    }
+  }
+
+  clauses
+}
+
+fn listed(clauses: [Text]) -> Text {
+  last = clauses.size - 1
+  if last == 0 { clauses[0] } else { "{clauses[..last].join(", ")} and {clauses[last]}" }
+}
