@@ -30,6 +30,12 @@
   }
 }
 
+.paint-sage { --paint: #b9d2a8; --accent-paint: #c8553d; }
+.paint-rose { --paint: #efbfb6; --accent-paint: #3f7d78; }
+.paint-sky { --paint: #b4d0e0; --accent-paint: #d99a2b; }
+.paint-butter { --paint: #f3dc9a; --accent-paint: #3f6ea5; }
+.paint-lilac { --paint: #d3c2e0; --accent-paint: #4f8a5b; }
+
 body { background: var(--paper); }
 h1, h2, h3 { font-family: var(--font-heading); }
 

@@ -1,14 +1,25 @@
 // The page: a house to straighten, and the panel that it's straightened from.
 import icons { Icon }
+import site
+import ./houses { HousePicker }
+import ./verdict { Verdict }
 import ./blueprint { Blueprint }
 import ./game
 import ./pump { can_pump }
 import ./scene { Scene }
 
+// The built site works from any folder.
+const config = site.Config { base: "./" }
+
 view Page() {
+  var is_browsing = false
+
   <div class="page">
     <header class="masthead">
       <h1>"Straighten the " <span class="leaning">"Leaning"</span> " House"</h1>
+      <button aria-label="Houses" on.click={@is_browsing = true}>
+        <Icon name={icons.house}/><span class="wide-only">"Houses"</span>
+      </button>
     </header>
     <main>
       <hgroup class="job">
@@ -20,9 +31,10 @@ view Page() {
         <Tally/>
         <Blueprint house={game.shown}/>
         <Tools/>
-        <Commentary/>
+        if game.is_level { <Verdict on.browse={@is_browsing = true}/> } else { <Commentary/> }
       </div>
     </main>
+    if @is_browsing { <HousePicker on.close={@is_browsing = false}/> }
   </div>
 }
 

@@ -15,7 +15,7 @@ pub view Cutaway(house: House, pose: Pose, paint: Paint) {
   plan = house.plan
 
   <svg
-    class="cutaway {paint.name}"
+    class="cutaway paint-{paint.name}"
     viewBox={pose.frame()}
     preserveAspectRatio="xMidYMax meet"
     role="img"

@@ -1,11 +1,17 @@
 // The job in hand, and all that the player can do to it.
+import router
+import storage
 import extra/undo
+import ./progress { Progress }
 import ./house { House }
 import ./pump { Beat, Event }
 import ./outcome { Outcome }
 import ./job { Attempt, Job }
 import ./plan { Jack }
 import ./street
+
+live saved = storage.slot("progress", Progress {})
+pub live progress = @saved.value
 
 pub var job: Job = street.jobs[0]
 pub var attempt = Attempt { house: street.jobs[0].start }
@@ -31,6 +37,33 @@ pub live forecast: Outcome? = if @playing is none and not @is_level and @aimed i
   none
 }
 
+live house_in_address = router.query("house") else ""
+
+task follow_address {
+  restart on @house_in_address
+
+  open(street.job_named(@house_in_address) else first_unsolved())
+}
+
+fn first_unsolved() -> Job {
+  street.jobs.first_where(it => @progress.stars_for(it.id) == 0) else street.jobs[0]
+}
+
+// Takes a job up where it was left, with its pumps there to undo.
+fn open(chosen: Job) {
+  stop_playing()
+  @job = chosen
+  @attempt = Attempt { house: chosen.start }
+  @aimed = none
+  @history.clear()
+  for jack in @progress.unfinished.get(chosen.id) else [] { _ = pump_and_record(jack) }
+}
+
+fn save() {
+  (current, so_far) = (@job, @attempt)
+  @saved.change(it => it.record(current, so_far))
+}
+
 pub fn aim(jack: Jack) { @aimed = jack }
 
 pub fn stop_aiming(jack: Jack) {
@@ -38,16 +71,22 @@ pub fn stop_aiming(jack: Jack) {
 }
 
 pub fn pump(jack: Jack) {
-  before = @attempt
-  beats = @attempt.pump(jack)
+  beats = pump_and_record(jack)
   if beats.is_empty() {
     // This has the page say why, even to a finger, which never hovers.
     @aimed = jack
     return
   }
 
-  @history.record(before)
+  save()
   play(beats)
+}
+
+fn pump_and_record(jack: Jack) -> List<Beat> {
+  before = @attempt
+  beats = @attempt.pump(jack)
+  if not beats.is_empty() { @history.record(before) }
+  beats
 }
 
 action play(beats: List<Beat>) {
@@ -73,17 +112,23 @@ fn stop_playing() {
   @playing = none
 }
 
+// Goes straight to the attempt as it now is, with nothing to play out.
+fn jump() {
+  stop_playing()
+  save()
+}
+
 pub fn take_back() {
-  if @history.undo(edit @attempt) { stop_playing() }
+  if @history.undo(edit @attempt) { jump() }
 }
 
 pub fn redo() {
-  if @history.redo(edit @attempt) { stop_playing() }
+  if @history.redo(edit @attempt) { jump() }
 }
 
 // Starting over is a step like any other, so Undo takes it back.
 pub fn start_over() {
   fresh = Attempt { house: @job.start }
   @history.change(edit @attempt, it => it = fresh)
-  stop_playing()
+  jump()
 }

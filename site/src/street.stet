@@ -4,6 +4,13 @@ import ./survey { Survey }
 
 pub const jobs: List<Job> = surveys.map(survey => survey.job())
 
+pub fn job_named(id: Str) -> Job? { jobs.first_where(job => job.id == id) }
+
+pub fn job_after(id: Str) -> Job? {
+  index = try jobs.find_where(job => job.id == id)
+  jobs.get(index + 1)
+}
+
 const surveys: List<Survey> = [
   Survey {
     id: "tilt-cottage",

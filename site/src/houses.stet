@@ -1,0 +1,53 @@
+// The dialog in which to choose a house.
+import icons { Icon }
+import widgets/dialog
+import ./game
+import ./job { Job }
+import ./stars { StarRow }
+import ./street
+
+pub view HousePicker(on.close) {
+  live earned = street.jobs.sum(job => Int(game.progress.stars_for(job.id)))
+
+  <dialog.Dialog class="picker" aria-label="Houses" on.close={on.close()}>
+    <header>
+      <h2>"Crooked Lane"</h2>
+      <p id="earned">"{@earned} of {3 * street.jobs.size} stars"</p>
+      <button class="ghost icon" aria-label="Close" on.click={on.close()}>
+        <Icon name={icons.x}/>
+      </button>
+    </header>
+    <nav class="lane">
+      for index, job in street.jobs key job.id {
+        <Lot job={job} number={index + 1} on.choose={on.close()}/>
+      }
+    </nav>
+  </dialog.Dialog>
+}
+
+// A house on the lane leans until it's been straightened.
+view Lot(job: Job, number: Int, on.choose) {
+  stars = game.progress.stars_for(job.id)
+  tilt = if stars > 0 { 0 } else if number % 2 == 0 { -5 - number / 3 } else { 5 + number / 3 }
+  bays = job.start.plan.columns - 1
+  (half, height) = (10 + 8 * bays, 14 + 9 * job.start.plan.rows())
+
+  <a
+    class="lot"
+    href="?house={job.id}"
+    aria-label="{job.title}, {stars.with_noun("star", "stars")}"
+    aria-current={job.id == game.job.id}
+    on.click={on.choose()}
+  >
+    <svg class="paint-{job.paint.name}" viewBox="-55 -70 110 76" aria-hidden="true">
+      <g transform="rotate({tilt})">
+        <rect class="front" x={-half} y={-height} width={2 * half} height={height + 5}/>
+        <path class="roof" d="M{-half - 5} {-height} l14 -18 H{half - 9} l14 18 z"/>
+        <text y={7 - height / 2}>{number}</text>
+      </g>
+      <rect class="lawn" x="-52" y="-2" width="104" height="8" rx="4"/>
+    </svg>
+    <span>{job.title}</span>
+    <StarRow stars={stars}/>
+  </a>
+}

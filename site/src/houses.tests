@@ -1,0 +1,103 @@
+import test_tabs { BrowserTab, css, open_tab }
+import ./player { heights, pump, tally }
+import ./street
+
+with test_tabs
+
+const tilt_cottage_solution = "C1 C2 B1 B2 C1 C2"
+
+fn title(tab: BrowserTab) -> Text { tab.texts(css(".job h2")).join("") }
+
+fn stars_shown(tab: BrowserTab) -> Text? { tab.attribute(css(".verdict .stars"), "aria-label") }
+
+test "every house can be played to three stars, each leading to the next" {
+  set_time_limit(2m)
+  tab = open_tab("/")
+  tab.set_frame_rate(5)
+  for job in street.jobs {
+    expect title(tab) == job.title
+    pump(tab, job.solution.map(jack => job.start.plan.name_of(jack)).join(" "))
+    expect stars_shown(tab) == "3 of 3 stars" and tab.count(css(".door.stuck")) == 0
+    tab.click(if job.id == "crooked-manor" { "Choose another house" } else { "Next house" })
+  }
+
+  expect tab.texts(css("#earned")) == ["36 of 36 stars"]
+}
+
+test "going over par earns two stars, a crack one, and the best result is kept" {
+  tab = open_tab("/")
+  pump(tab, "A1 A2 C1 C2 B1 B2 C1 C2 B1 B2 C1 C2")
+  expect stars_shown(tab) == "2 of 3 stars"
+  expect tab.is_visible(
+    "The plaster is whole, but it took 12 pumps. Do it in 6 for the third star."
+  )
+
+  tab.click("Play again")
+  pump(tab, "B1 B1 B2 B2 A1 A2 C1 C1 C1 C2 C2 C2")
+  expect stars_shown(tab) == "1 of 3 stars"
+  expect tab.is_visible("But 3 walls are cracked. Keep the plaster whole for a second star.")
+
+  tab.reload()
+  tab.click("Houses")
+  expect tab.is_visible("Tilt Cottage, 2 stars") and tab.is_visible("Bog End, 0 stars")
+  expect tab.texts(css("#earned")) == ["2 of 36 stars"]
+}
+
+test "a level house takes no more pumps, but its last pump can be undone" {
+  tab = open_tab("/")
+  pump(tab, tilt_cottage_solution)
+  tab.click(css("#footing-0"))
+  expect tally(tab) == "6 6 0 3/3" and tab.is_visible("Dead level!")
+  tab.click("Undo")
+  expect heights(tab) == "4 4 4 4 4 3" and not tab.is_visible("Dead level!")
+}
+
+test "each house keeps its unfinished work, through a reload and a visit to another" {
+  tab = open_tab("/?house=bog-end")
+  pump(tab, "C1 C2")
+  tab.click("Houses")
+  tab.click("Foursquare, 0 stars")
+  expect title(tab) == "Foursquare" and tally(tab) == "0 14 0 2/4" and tab.is_disabled("Undo")
+  expect tab.count(css("dialog")) == 0
+
+  tab.back()
+  expect heights(tab) == "4 3 3 3 2 3"
+  tab.reload()
+  tab.click("Undo")
+  expect heights(tab) == "4 3 3 3 2 2" and tally(tab) == "1 8 0 1/3"
+}
+
+test "leaving for a smaller house while a pump plays out leaves nothing of the old one" {
+  tab = open_tab("/?house=organists-hut")
+  tab.click("Houses")
+  tab.click("Crooked Manor, 0 stars")
+  tab.click("Pump C2")
+  tab.back()
+  expect heights(tab) == "4 1 3 3"
+  pump(tab, "A2")
+  expect heights(tab) == "4 1 4 3" and tab.count(css(".footing")) == 4
+}
+
+test "with no house named, or an unknown one, the page opens at the first that isn't level yet" {
+  tab = open_tab("/?house=nowhere")
+  expect title(tab) == "Tilt Cottage"
+  pump(tab, tilt_cottage_solution)
+  tab.visit("/")
+  expect title(tab) == "The Plasterer's Pride"
+}
+
+test "saved pumps that don't fit the house are passed over" {
+  tab = open_tab("/")
+  tab.store(:local, "progress", `{"stars":{},"unfinished":{"tilt-cottage":[2,99,5]}}`)
+  tab.reload()
+  expect heights(tab) == "4 3 3 4 3 3" and tally(tab) == "2 6 0 2/3"
+}
+
+test "two tabs keep each other's stars" {
+  (one, other) = (open_tab("/?house=tilt-cottage"), open_tab("/?house=bog-end"))
+  pump(other, "C1")
+  pump(one, tilt_cottage_solution)
+  pump(other, "C2 B1 C1 A2 C2 B2 B2")
+  one.click("Houses")
+  expect one.texts(css("#earned")) == ["6 of 36 stars"]
+}
