@@ -84,11 +84,6 @@ main {
 .tools { display: flex; gap: 0.4rem; }
 .tools button { flex: 1; padding-inline: 0.4rem; touch-action: manipulation; }
 
-.commentary { display: grid; align-content: start; gap: 0.4rem; }
-.commentary p { margin: 0; padding-left: 0.7rem; border-left: 3px solid var(--border); }
-.commentary .harm { border-color: var(--destructive); color: var(--destructive); }
-#forecast { font-style: italic; }
-
 @media (prefers-reduced-motion: reduce) {
   * { animation: none !important; transition: none !important; }
 }

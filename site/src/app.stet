@@ -5,7 +5,7 @@ import ./houses { HousePicker }
 import ./verdict { Verdict }
 import ./blueprint { Blueprint }
 import ./game
-import ./pump { can_pump }
+import ./commentary { Commentary }
 import ./scene { Scene }
 
 // The built site works from any folder.
@@ -67,22 +67,8 @@ view Tools() {
     <button disabled={game.attempt.pumps.is_empty()} on.click={game.start_over()}>
       <Icon name={icons.rotate_ccw}/>"Restart"
     </button>
-  </div>
-}
-
-view Commentary() {
-  <div class="commentary">
-    <p id="report" role="status" class.harm={game.latest is some(latest) and latest.does_harm()}>
-      if game.latest is some(latest) {
-        {latest.report()}
-      } else {
-        "Choose a jack to pump it, on the plan or under the house."
-      }
-    </p>
-    if game.forecast is some(forecast) {
-      <p id="forecast" class.harm={forecast.does_harm()}>{forecast.forecast()}</p>
-    } else if game.aimed is some(jack) and not can_pump(game.attempt.house, jack) {
-      <p id="forecast">"{game.shown.plan.name_of(jack)} won't go any higher."</p>
-    }
+    <button disabled={game.attempt.house.is_level()} on.click={game.ask_foreman()}>
+      <Icon name={icons.hard_hat}/>"Hint"
+    </button>
   </div>
 }

@@ -84,3 +84,19 @@ test "a jack at the top of its travel says so, and costs no pump" {
   expect heights(tab) == "7 3 2 4 3 2" and tally(tab) == "3 6 2 1/3"
   expect tab.texts(css("#forecast")) == ["A1 won't go any higher."]
 }
+
+test "a hint names a jack until the next pump, and after a mistake offers to take it back" {
+  tab = open_tab("/?house=piano-teachers")
+  pump(tab, "C2 C1 C1")
+  tab.click("Hint")
+  expect tab.is_visible("“I'd pump B1 next.”")
+  expect tab.texts(css(".advised .name")) == ["B1", "B1"]
+
+  pump(tab, "B2 C2")
+  expect tab.count(css(".hint, .advised")) == 0
+  tab.click("Hint")
+  tab.click("Take back 2 pumps")
+  expect heights(tab) == "4 2 4 4 3 2" and tab.count(css(".hint")) == 0
+  tab.click("Undo")
+  expect heights(tab) == "4 2 4 4 4 3"
+}

@@ -59,6 +59,7 @@
 .jack.overloaded { --face: #c0301c; --ring: #ff9b8a; color: white; }
 .jack[aria-disabled="true"] { opacity: 1; cursor: default; }
 .jack.aimed { scale: 1.06; }
+.jack.advised { animation: beckon 900ms infinite alternate; box-shadow: 0 0 0 5px #ffe08a; }
 .jack:active { scale: 0.95; }
 .jack:focus-visible { outline: 3px solid white; outline-offset: 2px; }
 
@@ -133,3 +134,4 @@
 .legend b { color: white; }
 
 @keyframes tremble { from { rotate: -9deg; } to { rotate: 9deg; } }
+@keyframes beckon { from { box-shadow: 0 0 0 1px #ffe08a; } }

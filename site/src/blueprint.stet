@@ -39,6 +39,7 @@ view JackButton(house: House, jack: Jack, load: Int) {
     aria-label="Pump {name}"
     aria-description="Height {height}, carrying {load} tonnes on soil that bears {strength}"
     aria-disabled={house.is_level() or not can_pump(house, jack)}
+    class.advised={game.advice == :pump(jack)}
     class.aimed={game.aimed == jack}
     on.click={game.pump(jack)}
     on.pointerenter={game.aim(jack)}

@@ -3,6 +3,7 @@ import router
 import storage
 import extra/undo
 import ./progress { Progress }
+import ./foreman { Advice, advise }
 import ./house { House }
 import ./pump { Beat, Event }
 import ./outcome { Outcome }
@@ -22,6 +23,9 @@ var playing: House? = none
 
 // The jack that the pointer or the keyboard's focus is on.
 pub var aimed: Jack? = none
+
+// The foreman's advice, which is dropped as soon as the house changes.
+pub var advice: Advice? = none
 
 pub live shown = @playing else @attempt.house
 pub live depths = @job.depths(@attempt.pumps, @shown)
@@ -55,11 +59,14 @@ fn open(chosen: Job) {
   @job = chosen
   @attempt = Attempt { house: chosen.start }
   @aimed = none
+  @advice = none
   @history.clear()
   for jack in @progress.unfinished.get(chosen.id) else [] { _ = pump_and_record(jack) }
 }
 
-fn save() {
+// Everything that changes the attempt ends here.
+fn note_change() {
+  @advice = none
   (current, so_far) = (@job, @attempt)
   @saved.change(it => it.record(current, so_far))
 }
@@ -78,7 +85,7 @@ pub fn pump(jack: Jack) {
     return
   }
 
-  save()
+  note_change()
   play(beats)
 }
 
@@ -115,7 +122,7 @@ fn stop_playing() {
 // Goes straight to the attempt as it now is, with nothing to play out.
 fn jump() {
   stop_playing()
-  save()
+  note_change()
 }
 
 pub fn take_back() {
@@ -126,9 +133,13 @@ pub fn redo() {
   if @history.redo(edit @attempt) { jump() }
 }
 
-// Starting over is a step like any other, so Undo takes it back.
-pub fn start_over() {
-  fresh = Attempt { house: @job.start }
-  @history.change(edit @attempt, it => it = fresh)
+// This is one step like any other, so Undo reverses it.
+pub fn take_back_several(count: Size) {
+  earlier = @job.replay(@attempt.pumps[..@attempt.pumps.size - count])
+  @history.change(edit @attempt, it => it = earlier)
   jump()
 }
+
+pub fn start_over() { take_back_several(@attempt.pumps.size) }
+
+pub fn ask_foreman() { @advice = advise(@job, @attempt.pumps) }

@@ -21,4 +21,6 @@ text { stroke: none; font-weight: 700; text-anchor: middle; }
 .aimed .body { fill: #ff6a45; }
 .aimed .soil { stroke: white; }
 
+.advised .soil { stroke: #ffe08a; stroke-width: 6; }
+
 @keyframes stroke { 45% { rotate: 52deg; } }

@@ -27,6 +27,7 @@ view JackOnSoil(pose: Pose, jack: Jack, load: Int) {
     class.overloaded={load > plan.strengths[jack]}
     transform="translate({ground.pair()})"
     role="presentation"
+    class.advised={game.advice == :pump(jack)}
     class.aimed={game.aimed == jack}
     on.click={game.pump(jack)}
     on.pointerenter={game.aim(jack)}

@@ -1,0 +1,15 @@
+.commentary { display: grid; align-content: start; gap: 0.4rem; min-height: 3rem; }
+
+p { margin: 0; padding-left: 0.7rem; border-left: 3px solid var(--border); }
+.harm { border-color: var(--destructive); color: var(--destructive); }
+#forecast { font-style: italic; }
+
+.hint {
+  display: flex;
+  align-items: center;
+  gap: 0.5rem;
+  padding: 0.45rem 0.6rem;
+  border-radius: 10px;
+  background: var(--warning-soft);
+}
+.hint span { flex: 1; }
