@@ -26,3 +26,6 @@ header p { margin: 0; color: var(--muted-foreground); }
 .roof { fill: #5d7187; }
 .lawn { fill: #7fae63; stroke: none; }
 text { fill: #46301f; stroke: none; font: 700 18px var(--font-heading); text-anchor: middle; }
+
+.more { display: flex; flex-wrap: wrap; gap: 0.5rem; margin-top: 0.9rem; }
+.more a { flex: 1; }

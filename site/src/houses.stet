@@ -1,5 +1,6 @@
 // The dialog in which to choose a house.
 import icons { Icon }
+import time
 import widgets/dialog
 import ./game
 import ./job { Job }
@@ -7,6 +8,8 @@ import ./stars { StarRow }
 import ./street
 
 pub view HousePicker(on.close) {
+  var today = time.date(Clock.now() + 1m * Window.utc_offset_minutes())
+  var plot = 1 + Random.below(9999)
   live earned = street.jobs.sum(job => Int(game.progress.stars_for(job.id)))
 
   <dialog.Dialog class="picker" aria-label="Houses" on.close={on.close()}>
@@ -22,6 +25,15 @@ pub view HousePicker(on.close) {
         <Lot job={job} number={index + 1} on.choose={on.close()}/>
       }
     </nav>
+    <div class="more">
+      <a class="button" href="?house={@today}" on.click={on.close()}>
+        <Icon name={icons.calendar}/>"House of the day"
+        <StarRow stars={game.progress.stars_for("{@today}")}/>
+      </a>
+      <a class="button" href="?house=plot-{@plot}" on.click={on.close()}>
+        <Icon name={icons.dices}/>"A house at random"
+      </a>
+    </div>
   </dialog.Dialog>
 }
 

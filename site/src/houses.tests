@@ -101,3 +101,26 @@ test "two tabs keep each other's stars" {
   one.click("Houses")
   expect one.texts(css("#earned")) == ["6 of 36 stars"]
 }
+
+test "the house of the day can be played from its hints, and keeps its stars" {
+  tab = open_tab("/")
+  tab.click("Houses")
+  tab.click(css(".more a:first-child"))
+  expect title(tab).starts_with("The House of 20")
+  while not tab.is_visible("Dead level!") {
+    tab.click("Hint")
+    pump(tab, tab.texts(css(".jack.advised .name"))[0])
+  }
+
+  tab.click("Choose another house")
+  expect tab.attribute(css(".more .stars"), "aria-label") == "3 of 3 stars"
+}
+
+test "a house at random is the same house for a friend who opens its address" {
+  tab = open_tab("/")
+  tab.click("Houses")
+  tab.click("A house at random")
+  friend = open_tab(tab.address(), browser: "friend")
+  expect title(tab).starts_with("Plot ") and title(friend) == title(tab)
+  expect friend.texts(css(".jack")) == tab.texts(css(".jack"))
+}

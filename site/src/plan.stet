@@ -88,10 +88,13 @@ pub fn room_jacks(back_left: Jack, columns: Size) -> [Jack; 4] {
 // A word for how strong a footing is. Only its marked strength matters to the rules.
 pub type Soil = peat | clay | gravel
 
-// Soil is graded by what it can bear beyond its share of a level, empty house.
+// What a jack carries when the house is level and empty.
+pub fn Plan.level_load(self, jack: Jack) -> Int {
+  @walls.count(wall => wall.from == jack or wall.to == jack) * wall_weight / 2
+}
+
 pub fn Plan.soil_under(self, jack: Jack) -> Soil {
-  wall_count = @walls.count(wall => wall.from == jack or wall.to == jack)
-  spare = @strengths[jack] - wall_count * wall_weight / 2
+  spare = @strengths[jack] - @level_load(jack)
   if spare <= 2 { :peat } else if spare <= 5 { :clay } else { :gravel }
 }
 

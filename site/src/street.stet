@@ -1,10 +1,26 @@
-// The twelve houses on the street, from the easiest to the hardest.
+// The twelve houses on the street, from the easiest to the hardest, and those that are made up.
+import time
+import ./builder
 import ./job { Job }
 import ./survey { Survey }
 
 pub const jobs: List<Job> = surveys.map(survey => survey.job())
 
-pub fn job_named(id: Str) -> Job? { jobs.first_where(job => job.id == id) }
+// An id is a house on the street, a day such as "2027-01-08", or a plot such as "plot-12".
+pub fn job_named(id: Str) -> Job? {
+  if time.Date.parse(id) is some(day) {
+    brief = "Everyone gets the same house on the same day, and there's a way to level it in par."
+    return builder.build(-day.day_number(), "{day}", "The House of {day}", brief)
+  }
+
+  if id.strip_prefix("plot-") is some(digits) {
+    plot = try digits.parse_digits(10)
+    brief = "There's a way to level this house in par. Send its address to a friend to share it."
+    return builder.build(plot, "plot-{plot}", "Plot {plot}", brief)
+  }
+
+  jobs.first_where(job => job.id == id)
+}
 
 pub fn job_after(id: Str) -> Job? {
   index = try jobs.find_where(job => job.id == id)

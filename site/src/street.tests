@@ -36,3 +36,12 @@ test "par is the fewest pumps that level each house without a crack" {
   set_time_limit(5m)
   for job in jobs { expect fewest_pumps(job.start) == job.par() }
 }
+
+test "days and plots have houses, and ids that are neither don't" {
+  expect job_named("2027-01-08")?.title == "The House of 2027-01-08"
+  expect job_named("2027-01-08")?.start != job_named("2027-01-09")?.start
+  expect job_named("plot-007")?.id == "plot-7"
+  for id in ["", "plot-", "plot--1", "plot-99999999999999999999", "2027-02-30"] {
+    expect job_named(id) is none
+  }
+}
