@@ -64,15 +64,22 @@ main {
 
 .scene {
   grid-area: scene;
-  position: relative;
+  position: sticky;
+  top: 0.5rem;
   overflow: hidden;
-  min-height: 460px;
-  max-height: 900px;
+  /* If this followed the panel's height, a long forecast would move the jack under the pointer. */
+  height: clamp(420px, 100dvh - 4.75rem, 900px);
   border-radius: 14px;
   background: linear-gradient(var(--sky-high), var(--sky-low) 80%);
 }
 
-.panel { grid-area: panel; display: flex; flex-direction: column; gap: 0.75rem; }
+.panel {
+  --room-for-plan: 100dvh - 430px;
+  grid-area: panel;
+  display: flex;
+  flex-direction: column;
+  gap: 0.75rem;
+}
 
 .tally { display: flex; margin: 0; }
 .tally div { flex: 1; text-align: center; }
@@ -83,6 +90,19 @@ main {
 
 .tools { display: flex; gap: 0.4rem; }
 .tools button { flex: 1; padding-inline: 0.4rem; touch-action: manipulation; }
+
+/* On a narrow screen, the plan goes under the house. */
+@media (max-width: 860px) {
+  .page { max-width: 620px; padding: 0 0.6rem 1rem; }
+  .masthead { padding: 0.4rem 0; }
+  .masthead h1 { font-size: 1.1rem; }
+  main { grid-template: "job" auto "scene" auto "panel" 1fr / minmax(0, 1fr); gap: 0.5rem; }
+  .job h2 { margin: 0; font-size: 1.2rem; }
+  .job p { font-size: 0.85rem; line-height: 1.3; }
+  .scene { position: relative; top: 0; height: clamp(220px, 35svh, 88vw); }
+  .panel { --room-for-plan: 65svh - 300px; gap: 0.5rem; }
+  .tally dd { font-size: 1.2rem; }
+}
 
 @media (prefers-reduced-motion: reduce) {
   * { animation: none !important; transition: none !important; }

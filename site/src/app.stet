@@ -1,6 +1,9 @@
 // The page: a house to straighten, and the panel that it's straightened from.
 import icons { Icon }
 import site
+import widgets/shortcuts
+import ./help { Help }
+import ./keys
 import ./houses { HousePicker }
 import ./verdict { Verdict }
 import ./blueprint { Blueprint }
@@ -11,13 +14,22 @@ import ./scene { Scene }
 // The built site works from any folder.
 const config = site.Config { base: "./" }
 
-view Page() {
-  var is_browsing = false
+type Dialog = houses | help
 
-  <div class="page">
+view Page() {
+  var open_dialog: Dialog? = none
+  var listener = shortcuts.Listener()
+
+  <div
+    class="page"
+    on.keydown={if @listener.press(event, keys.commands) is some(chosen) { keys.perform(chosen) }}
+  >
     <header class="masthead">
       <h1>"Straighten the " <span class="leaning">"Leaning"</span> " House"</h1>
-      <button aria-label="Houses" on.click={@is_browsing = true}>
+      <button class="ghost" aria-label="How to play" on.click={@open_dialog = :help}>
+        <Icon name={icons.circle_help}/><span class="wide-only">"How to play"</span>
+      </button>
+      <button aria-label="Houses" on.click={@open_dialog = :houses}>
         <Icon name={icons.house}/><span class="wide-only">"Houses"</span>
       </button>
     </header>
@@ -31,10 +43,11 @@ view Page() {
         <Tally/>
         <Blueprint house={game.shown}/>
         <Tools/>
-        if game.is_level { <Verdict on.browse={@is_browsing = true}/> } else { <Commentary/> }
+        if game.is_level { <Verdict on.browse={@open_dialog = :houses}/> } else { <Commentary/> }
       </div>
     </main>
-    if @is_browsing { <HousePicker on.close={@is_browsing = false}/> }
+    if @open_dialog == :houses { <HousePicker on.close={@open_dialog = none}/> }
+    if @open_dialog == :help { <Help on.close={@open_dialog = none}/> }
   </div>
 }
 

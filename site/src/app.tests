@@ -1,4 +1,4 @@
-import test_tabs { css, open_tab, wait }
+import test_tabs { css, open_blank_tab, open_tab, wait }
 import ./player { heights, pump, tally }
 
 with test_tabs
@@ -99,4 +99,56 @@ test "a hint names a jack until the next pump, and after a mistake offers to tak
   expect heights(tab) == "4 2 4 4 3 2" and tab.count(css(".hint")) == 0
   tab.click("Undo")
   expect heights(tab) == "4 2 4 4 4 3"
+}
+
+test "the arrows move over the plan and stop at its edges, and letters undo, redo and restart" {
+  tab = open_tab("/")
+  tab.focus("Pump B1")
+  for key in ["right", "right", "up", "enter", "down", "down", "space", "left", "enter"] {
+    tab.press(key)
+  }
+
+  expect heights(tab) == "4 3 3 4 4 3"
+  tab.press("z")
+  expect heights(tab) == "4 3 3 4 3 3"
+  tab.press("y")
+  expect heights(tab) == "4 3 3 4 4 3"
+  tab.press("r")
+  tab.press("h")
+  expect heights(tab) == "4 3 2 4 3 2" and tab.is_visible("“I'd pump C1 next.”")
+}
+
+test "the help opens and closes, and keys don't reach the game behind it" {
+  tab = open_tab("/")
+  pump(tab, "C1")
+  tab.click("How to play")
+  expect tab.has_text(css("dialog"), "Footings sink.")
+  tab.press("r")
+  tab.press("escape")
+  expect tab.count(css("dialog")) == 0 and heights(tab) == "4 3 3 4 3 2"
+}
+
+test "the largest house fits a phone, with jacks that are big enough to tap" {
+  tab = open_tab("/?house=crooked-manor")
+  tab.resize(360, 740)
+  expect not tab.overflows_horizontally(css("html"))
+  expect tab.bounding_boxes(css(".jack")).all(box => box.width >= 44.0)
+}
+
+test "a tap pumps a jack, and leaves no forecast behind" {
+  tab = open_blank_tab()
+  tab.add_touch_screen()
+  tab.visit("/")
+  tab.tap("Pump C1")
+  wait(2s)
+  expect heights(tab) == "4 3 3 4 3 2" and tab.count(css("#forecast, .change")) == 0
+}
+
+test "the scene keeps its size when a hint and a forecast fill a short window" {
+  tab = open_tab("/?house=four-square")
+  tab.resize(1100, 560)
+  height = tab.bounding_box(css(".scene")).height
+  tab.click("Hint")
+  tab.hover("Pump B3")
+  expect tab.count(css("#forecast")) == 1 and tab.bounding_box(css(".scene")).height == height
 }

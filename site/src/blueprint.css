@@ -9,9 +9,10 @@
   user-select: none;
 }
 
-/* Everything is sized in hundredths of a bay, so that any house fits the width. */
+/* Everything is sized in hundredths of a bay, so that any house fits the panel. */
 .grid {
-  --bay: min(100cqw / (var(--across) + 0.8), 132px);
+  --tallest-bay: clamp(88px, (var(--room-for-plan)) / (var(--deep) + 0.8), 132px);
+  --bay: min(100cqw / (var(--across) + 0.8), var(--tallest-bay));
   --unit: calc(var(--bay) / 100);
   position: relative;
   box-sizing: content-box;
@@ -59,7 +60,7 @@
 .jack.overloaded { --face: #c0301c; --ring: #ff9b8a; color: white; }
 .jack[aria-disabled="true"] { opacity: 1; cursor: default; }
 .jack.aimed { scale: 1.06; }
-.jack.advised { animation: beckon 900ms infinite alternate; box-shadow: 0 0 0 5px #ffe08a; }
+.jack.advised { animation: beckon 900ms infinite alternate; box-shadow: 0 0 0 8px #ffe08a; }
 .jack:active { scale: 0.95; }
 .jack:focus-visible { outline: 3px solid white; outline-offset: 2px; }
 
@@ -134,4 +135,4 @@
 .legend b { color: white; }
 
 @keyframes tremble { from { rotate: -9deg; } to { rotate: 9deg; } }
-@keyframes beckon { from { box-shadow: 0 0 0 1px #ffe08a; } }
+@keyframes beckon { from { box-shadow: 0 0 0 3px #ffe08a; } }

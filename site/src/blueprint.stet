@@ -41,11 +41,19 @@ view JackButton(house: House, jack: Jack, load: Int) {
     aria-disabled={house.is_level() or not can_pump(house, jack)}
     class.advised={game.advice == :pump(jack)}
     class.aimed={game.aimed == jack}
-    on.click={game.pump(jack)}
+    on.click={
+      // A tap leaves the focus here, and a forecast then would be mistaken for what just happened.
+      if event.touch { game.stop_aiming(jack) }
+      game.pump(jack)
+    }
     on.pointerenter={game.aim(jack)}
     on.pointerleave={game.stop_aiming(jack)}
     on.focus={game.aim(jack)}
     on.blur={game.stop_aiming(jack)}
+    on.keydown.left.prevent={focus_beside(plan, jack, -1, 0)}
+    on.keydown.right.prevent={focus_beside(plan, jack, 1, 0)}
+    on.keydown.up.prevent={focus_beside(plan, jack, 0, -1)}
+    on.keydown.down.prevent={focus_beside(plan, jack, 0, 1)}
   >
     <span class="name">{name}</span>
     <span class="height">{height}</span>
@@ -61,6 +69,13 @@ view JackButton(house: House, jack: Jack, load: Int) {
       }
     }
   </button>
+}
+
+fn focus_beside(plan: Plan, jack: Jack, right: Int, forward: Int) {
+  (column, row) = (plan.column_of(jack) + right, plan.row_of(jack) + forward)
+  if 0 <= column < plan.columns and 0 <= row < plan.rows() {
+    Window.focus("jack-{row * plan.columns + column}")
+  }
 }
 
 view WallMark(house: House, index: Size) {

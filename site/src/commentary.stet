@@ -24,7 +24,7 @@ pub view Commentary() {
 }
 
 view Hint(advice: Advice) {
-  <div class="hint">
+  <div id="hint" class="hint" on.mount={Window.scroll_into_view("hint")}>
     <Icon name={icons.hard_hat}/>
     match advice {
       :pump(jack) => <span>"“I'd pump {game.shown.plan.name_of(jack)} next.”"</span>

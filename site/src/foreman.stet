@@ -37,7 +37,7 @@ fn Search.first_pump(edit self, house: House, allowed: Int) -> Jack? {
   needed = house.heights.sum(height => max(0, finish - height))
   if allowed < max(needed, 1) or house.crack_count() > 0 { return none }
 
-  key = (house.heights, house.corners)
+  key = (copy house.heights, copy house.corners)
   if allowed <= (@dead_ends.get(key) else 0) { return none }
 
   for jack, height in house.heights {

@@ -10,7 +10,7 @@
 .notches { stroke: #55616c; stroke-width: 11; stroke-linecap: butt; }
 .cap, .pad { fill: #5c6670; }
 .body { fill: #d6452b; transition: fill 120ms; }
-.handle { stroke: #2f3940; stroke-width: 5; transform-origin: 15px -12px; }
+.handle { stroke: light-dark(#2f3940, #aeb8c0); stroke-width: 5; transform-origin: 15px -12px; }
 .handle.stroking { animation: stroke 320ms ease-in-out; }
 .tag { fill: var(--tag); stroke-width: 1; }
 
