@@ -5,6 +5,7 @@ import widgets/shortcuts
 import ./help { Help }
 import ./keys
 import ./houses { HousePicker }
+import ./sound
 import ./verdict { Verdict }
 import ./blueprint { Blueprint }
 import ./game
@@ -26,6 +27,13 @@ view Page() {
   >
     <header class="masthead">
       <h1>"Straighten the " <span class="leaning">"Leaning"</span> " House"</h1>
+      <button
+        class="ghost icon"
+        aria-label={if sound.is_muted { "Turn sound on" } else { "Turn sound off" }}
+        on.click={sound.toggle()}
+      >
+        <Icon name={if sound.is_muted { icons.volume_x } else { icons.volume_2 }}/>
+      </button>
       <button class="ghost" aria-label="How to play" on.click={@open_dialog = :help}>
         <Icon name={icons.circle_help}/><span class="wide-only">"How to play"</span>
       </button>

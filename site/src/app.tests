@@ -152,3 +152,12 @@ test "the scene keeps its size when a hint and a forecast fill a short window" {
   tab.hover("Pump B3")
   expect tab.count(css("#forecast")) == 1 and tab.bounding_box(css(".scene")).height == height
 }
+
+test "the sound can be turned off, and stays off" {
+  tab = open_tab("/")
+  tab.click("Turn sound off")
+  tab.reload()
+  pump(tab, "C1")
+  tab.click("Turn sound on")
+  expect tab.is_visible("Turn sound off")
+}

@@ -9,6 +9,7 @@ import ./pump { Beat, Event }
 import ./outcome { Outcome }
 import ./job { Attempt, Job }
 import ./plan { Jack }
+import ./sound
 import ./street
 
 live saved = storage.slot("progress", Progress {})
@@ -101,10 +102,12 @@ action play(beats: List<Beat>) {
 
   for beat in beats {
     @playing = beat.house
+    sound.play(beat.event)
     await sleep(time_to_show(beat.event))
   }
 
   @playing = none
+  if @attempt.house.is_level() { sound.play_fanfare() }
 }
 
 table time_to_show(event: Event) -> Duration {

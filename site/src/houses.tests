@@ -13,6 +13,9 @@ fn stars_shown(tab: BrowserTab) -> Text? { tab.attribute(css(".verdict .stars"),
 test "every house can be played to three stars, each leading to the next" {
   set_time_limit(2m)
   tab = open_tab("/")
+
+  // Sound would move this long test to Chromium.
+  tab.click("Turn sound off")
   tab.set_frame_rate(5)
   for job in street.jobs {
     expect title(tab) == job.title
