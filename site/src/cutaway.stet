@@ -5,13 +5,13 @@ import ./job { Paint }
 import ./plan { Jack }
 import ./pose { Pose, outline }
 import ./furniture { PieceOnFloor }
-import ./roof { Attic, RoofPatterns, Tiles }
+import ./roof { Attic, Housewarming, RoofPatterns, Tiles }
 import ./scenery { Scenery }
 import ./walls { WallPanel, WallPatterns }
 
 const boards_per_bay = 6
 
-pub view Cutaway(house: House, pose: Pose, paint: Paint) {
+pub view Cutaway(house: House, pose: Pose, paint: Paint, is_finished: Bool) {
   plan = house.plan
 
   <svg
@@ -25,7 +25,7 @@ pub view Cutaway(house: House, pose: Pose, paint: Paint) {
     <Scenery pose={pose}/>
     <Jacks house={house} pose={pose}/>
     <g class="building">
-      <Attic pose={pose}/>
+      <Attic pose={pose} is_lived_in={is_finished}/>
       for jack in 0..plan.jack_count() {
         if plan.row_of(jack) < plan.rows() - 1 and plan.column_of(jack) < plan.columns - 1 {
           <Floor pose={pose} back_left={jack}/>
@@ -41,6 +41,7 @@ pub view Cutaway(house: House, pose: Pose, paint: Paint) {
         }
       }
       <Tiles pose={pose}/>
+      if is_finished { <Housewarming pose={pose}/> }
     </g>
   </svg>
 }

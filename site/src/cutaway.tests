@@ -62,3 +62,24 @@ test "the house glides to its new shape, unless the device asks for less motion"
   wait(50ms)
   expect drawn_drop(tab, 0) == 1.0
 }
+
+test "an overloaded jack is marked, and is then drawn sunk in its mud until that's undone" {
+  tab = open_tab("/?house=piano-teachers")
+  tab.click("Pump B1")
+  expect tab.texts(css(".overloaded .load")) == ["13/11", "13/11"]
+  wait(3s)
+  expect heights(tab) == "4 2 2 4 3 1" and tab.count(css(".overloaded")) == 0
+  expect tab.attribute(css("#footing-1 .pump"), "transform") == "translate(0 10)"
+  expect tab.count(css(".mud")) == 1
+  tab.click("Undo")
+  wait(3s)
+  expect tab.count(css(".mud")) == 0
+}
+
+test "the flags come out only when the house is level" {
+  tab = open_tab("/")
+  pump(tab, "C1 C2 B1 B2 C1")
+  expect tab.count(css(".housewarming, .smoke")) == 0
+  pump(tab, "C2")
+  expect tab.count(css(".housewarming")) == 1
+}

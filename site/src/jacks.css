@@ -5,6 +5,7 @@
 
 .reach { fill: transparent; stroke: none; }
 .soil { fill: var(--soil); stroke: #00000030; stroke-width: 2; transition: stroke 120ms; }
+.mud { fill: var(--soil); stroke: #00000055; }
 .post { fill: #b98a55; }
 .ram { stroke: #dfe5ea; stroke-width: 11; stroke-linecap: butt; }
 .notches { stroke: #55616c; stroke-width: 11; stroke-linecap: butt; }
@@ -21,6 +22,8 @@ text { stroke: none; font-weight: 700; text-anchor: middle; }
 .aimed .body { fill: #ff6a45; }
 .aimed .soil { stroke: white; }
 
+.overloaded .pump { animation: shudder 70ms infinite alternate; }
 .advised .soil { stroke: #ffe08a; stroke-width: 6; }
 
 @keyframes stroke { 45% { rotate: 52deg; } }
+@keyframes shudder { from { translate: -1.5px 0; } to { translate: 1.5px 0; } }

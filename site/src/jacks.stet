@@ -5,8 +5,8 @@ import ./house { House }
 import ./plan { Jack }
 import ./pose { Pose, jack_height, notch }
 
-// A footing can go on sinking, but its jack has to stay in sight.
-const deepest_drawn = 24.0
+// A footing can go on sinking, but its jack's name has to stay in sight.
+const deepest_drawn = 15.0
 
 pub view Jacks(house: House, pose: Pose) {
   <clipPath id="above-ground"><path d="M-60 -600 h120 V0 a60 9 0 0 1 -120 0 z"/></clipPath>
@@ -48,6 +48,12 @@ view JackOnSoil(pose: Pose, jack: Jack, load: Int) {
         <text class="name" y="-14">{plan.name_of(jack)}</text>
       </g>
     </g>
+    if sunk > 0.5 {
+      <path
+        class="mud"
+        d="M-40 6 q6 {-sunk} 18 -4 q22 -2 44 0 q12 {4.0 - sunk} 18 4 q-40 12 -80 0 z"
+      />
+    }
     <rect class="tag" x="-27" y="9" width="54" height="19" rx="9.5"/>
     <text class="load" y="23">"{load}/{plan.strengths[jack]}"</text>
   </g>

@@ -98,6 +98,6 @@ pub fn Pose.down(self) -> Point {
 // The picture's viewBox, which has room for the roof when the jacks are well up.
 pub fn Pose.frame(self) -> Text {
   width = @bays_across() * bay_width + @bays_deep() * row_shift + 150.0
-  top = 410.0 + @bays_deep() * (floor_rise + ground_rise)
+  top = 390.0 + @bays_deep() * (floor_rise + ground_rise + 24.0)
   "-75 {-top} {width} {top + 62.0}"
 }

@@ -12,7 +12,7 @@ fn ridge(pose: Pose, x: F64) -> Point {
 }
 
 // What's behind the walls.
-pub view Attic(pose: Pose) {
+pub view Attic(pose: Pose, is_lived_in: Bool) {
   columns = List.filled_by(pose.plan.columns, column => F64(column))
   slope = columns.map(x => ridge(pose, x)) + columns.reversed().map(x => eave(pose, x, 0.0))
   rafters = List.filled_by((pose.plan.columns - 1) * rafters_per_bay + 1, rafter => {
@@ -22,7 +22,7 @@ pub view Attic(pose: Pose) {
 
   left_eaves = List.filled_by(pose.plan.rows(), row => eave(pose, 0.0, F64(row)))
 
-  <Chimney pose={pose}/>
+  <Chimney pose={pose} is_lit={is_lived_in}/>
   <polygon class="boarding" points={outline(slope)}/>
   <path class="rafters" d={rafters.join(" ")}/>
   <polygon class="gable" points={outline(left_eaves + [ridge(pose, 0.0)])}/>
@@ -49,10 +49,41 @@ pub view Tiles(pose: Pose) {
   <polyline class="verge" points={outline([peaks[0], peaks[0] + downhill])}/>
 }
 
-view Chimney(pose: Pose) {
+// Once the house is level, the owners hang out flags and their cat comes back.
+pub view Housewarming(pose: Pose) {
+  <g class="housewarming">
+    for bay in 0..pose.plan.columns - 1 {
+      <g transform="translate({eave(pose, F64(bay), 0.0).pair()})">
+        <path class="string" d="M0 0 Q105 44 210 0"/>
+        for flag in 1..8 {
+          part = F64(flag) / 8.0
+          <path
+            class="flag flag-{flag % 3}"
+            d="M{part * bay_width - 9.0} {88.0 * part * (1.0 - part)} h18 l-9 20 z"
+          />
+        }
+      </g>
+    }
+    <g transform="translate({ridge(pose, 0.35).pair()})">
+      <path class="tail" d="M10 -6 q22 2 18 -22"/>
+      <path
+        class="cat"
+        d="M-13 -3 q-4 -18 4 -26 q-5 -6 -2 -20 l7 6 h7 l7 -6 q3 14 -2 20 q9 8 5 26 z"
+      />
+      <path class="eyes" d="M-5 -36 v1 M4 -36 v1"/>
+    </g>
+  </g>
+}
+
+view Chimney(pose: Pose, is_lit: Bool) {
   foot = (ridge(pose, pose.bays_across() - 1.0) * 0.4) + (ridge(pose, pose.bays_across()) * 0.6)
 
   <g transform={matrix(foot, Point { x: 1.0, y: 0.0 }, Point { x: pose.down().x * 2.0, y: 1.0 })}>
+    if is_lit {
+      for puff in 0..4 {
+        <circle class="smoke" cy="-54" r="9" style.animation-delay="{-750 * puff}ms"/>
+      }
+    }
     <rect class="pot" x="-7" y="-52" width="14" height="14"/>
     <rect class="stack" x="-18" y="-34" width="36" height="50"/>
     <rect class="coping" x="-22" y="-40" width="44" height="8"/>

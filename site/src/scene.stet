@@ -25,5 +25,10 @@ pub view Scene() {
     }
   }
 
-  <Cutaway house={game.shown} pose={@motion.pose} paint={game.job.paint}/>
+  <Cutaway
+    house={game.shown}
+    pose={@motion.pose}
+    paint={game.job.paint}
+    is_finished={game.is_level}
+  />
 }
