@@ -124,4 +124,13 @@ pub proof fn lifting_takes_weight(before: House, jack: Jack, after: House) {
   claim every other in 0..before.heights.size {
     other == jack or load_on(after, other) <= load_on(before, other)
   }
+
+  // A neighbor is lightened, unless the wall between them is too steep for a notch to matter.
+  claim every wall in before.plan.walls {
+    other = if wall.from == jack { wall.to } else { wall.from }
+    if (wall.from == jack or wall.to == jack)
+        and -3 <= before.heights[jack] - before.heights[other] < 3 {
+      load_on(after, other) < load_on(before, other)
+    }
+  }
 }

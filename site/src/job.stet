@@ -30,6 +30,8 @@ pub fn Attempt.pump(edit self, jack: Jack) -> ignorable List<Beat> {
     @pumps == old @pumps + [jack] and identical(@house, result[result.size - 1].house)
   }
 
+  claim result.is_empty() or identical(result, pump(old @house, jack))
+
   if not can_pump(@house, jack) or @house.is_level() { return [] }
   beats = pump(@house, jack)
   @house = beats[beats.size - 1].house
