@@ -1,10 +1,10 @@
 import test_tabs { css, open_blank_tab, open_tab, wait }
-import ./player { heights, pump, tally }
+import ./player { heights, open_muted, pump, tally }
 
 with test_tabs
 
 test "the plan shows each height, load and limit, and a pump moves the loads" {
-  tab = open_tab("/")
+  tab = open_muted("/")
   expect heights(tab) == "4 3 2 4 3 2"
   expect tab.texts(css(".jack .load")) == ["7/15", "9/18", "7/15", "7/15", "9/18", "5/15"]
   expect tab.texts(css(".wall .limit")) == List.filled(7, "±2")
@@ -18,7 +18,7 @@ test "the plan shows each height, load and limit, and a pump moves the loads" {
 }
 
 test "a wall is marked at its limit, cracks past it, and is mended only by Undo" {
-  tab = open_tab("/")
+  tab = open_muted("/")
   pump(tab, "A1")
   expect tab.attribute(css(".wall.at-limit"), "aria-label") == "Wall A1 to B1, limit 2"
   pump(tab, "A1 B1")
@@ -30,7 +30,7 @@ test "a wall is marked at its limit, cracks past it, and is mended only by Undo"
 }
 
 test "Redo and Restart can be undone, and a new pump forgets what could be redone" {
-  tab = open_tab("/")
+  tab = open_muted("/")
   expect tab.is_disabled("Undo") and tab.is_disabled("Redo") and tab.is_disabled("Restart")
   pump(tab, "C1 C2")
   tab.click("Restart")
@@ -45,7 +45,7 @@ test "Redo and Restart can be undone, and a new pump forgets what could be redon
 }
 
 test "a jack rises before the furniture rolls, and Undo in between leaves nothing to come" {
-  tab = open_tab("/")
+  tab = open_muted("/")
   tab.click("Pump C1")
   expect heights(tab) == "4 3 3 4 3 2"
   expect tab.attribute(css(".piece"), "aria-label") == "The bookcase, 2 tonnes on C1"
@@ -56,7 +56,7 @@ test "a jack rises before the furniture rolls, and Undo in between leaves nothin
 }
 
 test "pointing at a jack forecasts its pump, and the report afterward agrees" {
-  tab = open_tab("/")
+  tab = open_muted("/")
   tab.hover("Pump C1")
   expect tab.texts(css("#forecast")) == ["If C1 goes up, the bookcase rolls to C2."]
 
@@ -71,14 +71,14 @@ test "pointing at a jack forecasts its pump, and the report afterward agrees" {
 }
 
 test "a pump that would crack a wall marks that wall first" {
-  tab = open_tab("/")
+  tab = open_muted("/")
   pump(tab, "A1")
   expect tab.texts(css("#forecast")) == ["If A1 goes up, wall A1–B1 cracks."]
   expect tab.attribute(css(".wall.doomed"), "aria-label") == "Wall A1 to B1, limit 2"
 }
 
 test "a jack at the top of its travel says so, and costs no pump" {
-  tab = open_tab("/")
+  tab = open_muted("/")
   pump(tab, "A1 A1 A1")
   tab.click(css("#footing-0"))
   expect heights(tab) == "7 3 2 4 3 2" and tally(tab) == "3 6 2 1/3"
@@ -86,7 +86,7 @@ test "a jack at the top of its travel says so, and costs no pump" {
 }
 
 test "a hint names a jack until the next pump, and after a mistake offers to take it back" {
-  tab = open_tab("/?house=piano-teachers")
+  tab = open_muted("/?house=piano-teachers")
   pump(tab, "C2 C1 C1")
   tab.click("Hint")
   expect tab.is_visible("“I'd pump B1 next.”")
@@ -102,7 +102,7 @@ test "a hint names a jack until the next pump, and after a mistake offers to tak
 }
 
 test "the arrows move over the plan and stop at its edges, and letters undo, redo and restart" {
-  tab = open_tab("/")
+  tab = open_muted("/")
   tab.focus("Pump B1")
   for key in ["right", "right", "up", "enter", "down", "down", "space", "left", "enter"] {
     tab.press(key)
@@ -119,7 +119,7 @@ test "the arrows move over the plan and stop at its edges, and letters undo, red
 }
 
 test "the help opens and closes, and keys don't reach the game behind it" {
-  tab = open_tab("/")
+  tab = open_muted("/")
   pump(tab, "C1")
   tab.click("How to play")
   expect tab.has_text(css("dialog"), "Footings sink.")
@@ -129,13 +129,15 @@ test "the help opens and closes, and keys don't reach the game behind it" {
 }
 
 test "the largest house fits a phone, with jacks that are big enough to tap" {
-  tab = open_tab("/?house=crooked-manor")
+  set_time_limit(2m)
+  tab = open_muted("/?house=crooked-manor")
   tab.resize(360, 740)
   expect not tab.overflows_horizontally(css("html"))
   expect tab.bounding_boxes(css(".jack")).all(box => box.width >= 44.0)
 }
 
 test "a tap pumps a jack, and leaves no forecast behind" {
+  set_time_limit(2m)
   tab = open_blank_tab()
   tab.add_touch_screen()
   tab.visit("/")
@@ -145,7 +147,8 @@ test "a tap pumps a jack, and leaves no forecast behind" {
 }
 
 test "the scene keeps its size when a hint and a forecast fill a short window" {
-  tab = open_tab("/?house=four-square")
+  set_time_limit(2m)
+  tab = open_muted("/?house=four-square")
   tab.resize(1100, 560)
   height = tab.bounding_box(css(".scene")).height
   tab.click("Hint")
@@ -157,7 +160,20 @@ test "the sound can be turned off, and stays off" {
   tab = open_tab("/")
   tab.click("Turn sound off")
   tab.reload()
-  pump(tab, "C1")
   tab.click("Turn sound on")
   expect tab.is_visible("Turn sound off")
+}
+
+test "with the sound on, sinking, cracking, rolling and winning all play out" {
+  set_time_limit(2m)
+  tab = open_tab("/?house=piano-teachers")
+  tab.set_frame_rate(5)
+  pump(tab, "B1")
+  pump(tab, "A1")
+  expect heights(tab) == "5 2 2 4 3 1" and tally(tab) == "2 8 1 1/3"
+
+  tab.visit("/?house=tilt-cottage")
+  pump(tab, "C1")
+  pump(tab, "C2 B1 B2 C1 C2")
+  expect tab.is_visible("Dead level!") and tab.browser_messages() == []
 }

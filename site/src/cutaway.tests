@@ -1,5 +1,5 @@
-import test_tabs { BrowserTab, css, open_tab, wait }
-import ./player { heights, pump }
+import test_tabs { BrowserTab, css, wait }
+import ./player { heights, open_muted, pump }
 
 with test_tabs
 
@@ -16,7 +16,7 @@ fn drawn_drop(tab: BrowserTab, wall: Int) -> F64 {
 }
 
 test "each wall slopes by the difference between its jacks, and shows its crack" {
-  tab = open_tab("/")
+  tab = open_muted("/")
   pump(tab, "A1 A1 C2")
   expect heights(tab) == "6 3 2 4 3 3"
   expect [0, 1, 5, 6].map(wall => drawn_drop(tab, wall)) == [3.0, 1.0, 1.0, 0.0]
@@ -24,7 +24,7 @@ test "each wall slopes by the difference between its jacks, and shows its crack"
 }
 
 test "a jack in the cutaway can be pumped, and is marked with its load" {
-  tab = open_tab("/")
+  tab = open_muted("/")
   tab.click(css("#footing-2"))
   wait(1s)
   expect heights(tab) == "4 3 3 4 3 2"
@@ -33,7 +33,7 @@ test "a jack in the cutaway can be pumped, and is marked with its load" {
 }
 
 test "a door is stuck until its two jacks are at the same height" {
-  tab = open_tab("/")
+  tab = open_muted("/")
   expect tab.count(css(".door")) == 3 and tab.count(css(".door.stuck")) == 2
   expect tab.count(css("#wall-1 .door.stuck")) == 1 and tab.count(css("#wall-3 .door.stuck")) == 0
   pump(tab, "C1 B2")
@@ -41,7 +41,7 @@ test "a door is stuck until its two jacks are at the same height" {
 }
 
 test "furniture is drawn in the corner that it has rolled to" {
-  tab = open_tab("/")
+  tab = open_muted("/")
 
   // That's 0.24 of a bay in from C1, and then from C2: 1.76 bays across, and 0.76 or 0.24 back.
   expect transform_of(tab, ".bookcase")[4] == 424.3
@@ -50,7 +50,8 @@ test "furniture is drawn in the corner that it has rolled to" {
 }
 
 test "the house glides to its new shape, unless the device asks for less motion" {
-  tab = open_tab("/")
+  set_time_limit(2m)
+  tab = open_muted("/")
   tab.click("Pump B1")
   wait(50ms)
   expect drawn_drop(tab, 0) == 1.0
@@ -64,7 +65,7 @@ test "the house glides to its new shape, unless the device asks for less motion"
 }
 
 test "an overloaded jack is marked, and is then drawn sunk in its mud until that's undone" {
-  tab = open_tab("/?house=piano-teachers")
+  tab = open_muted("/?house=piano-teachers")
   tab.click("Pump B1")
   expect tab.texts(css(".overloaded .load")) == ["13/11", "13/11"]
   wait(3s)
@@ -77,7 +78,7 @@ test "an overloaded jack is marked, and is then drawn sunk in its mud until that
 }
 
 test "the flags come out only when the house is level" {
-  tab = open_tab("/")
+  tab = open_muted("/")
   pump(tab, "C1 C2 B1 B2 C1")
   expect tab.count(css(".housewarming, .smoke")) == 0
   pump(tab, "C2")

@@ -1,5 +1,5 @@
 import test_tabs { BrowserTab, css, open_tab }
-import ./player { heights, pump, tally }
+import ./player { heights, open_muted, pump, tally }
 import ./street
 
 with test_tabs
@@ -12,10 +12,7 @@ fn stars_shown(tab: BrowserTab) -> Text? { tab.attribute(css(".verdict .stars"),
 
 test "every house can be played to three stars, each leading to the next" {
   set_time_limit(2m)
-  tab = open_tab("/")
-
-  // Sound would move this long test to Chromium.
-  tab.click("Turn sound off")
+  tab = open_muted("/")
   tab.set_frame_rate(5)
   for job in street.jobs {
     expect title(tab) == job.title
@@ -28,7 +25,7 @@ test "every house can be played to three stars, each leading to the next" {
 }
 
 test "going over par earns two stars, a crack one, and the best result is kept" {
-  tab = open_tab("/")
+  tab = open_muted("/")
   pump(tab, "A1 A2 C1 C2 B1 B2 C1 C2 B1 B2 C1 C2")
   expect stars_shown(tab) == "2 of 3 stars"
   expect tab.is_visible(
@@ -47,7 +44,7 @@ test "going over par earns two stars, a crack one, and the best result is kept" 
 }
 
 test "a level house takes no more pumps, but its last pump can be undone" {
-  tab = open_tab("/")
+  tab = open_muted("/")
   pump(tab, tilt_cottage_solution)
   tab.click(css("#footing-0"))
   expect tally(tab) == "6 6 0 3/3" and tab.is_visible("Dead level!")
@@ -56,7 +53,7 @@ test "a level house takes no more pumps, but its last pump can be undone" {
 }
 
 test "each house keeps its unfinished work, through a reload and a visit to another" {
-  tab = open_tab("/?house=bog-end")
+  tab = open_muted("/?house=bog-end")
   pump(tab, "C1 C2")
   tab.click("Houses")
   tab.click("Foursquare, 0 stars")
@@ -71,7 +68,7 @@ test "each house keeps its unfinished work, through a reload and a visit to anot
 }
 
 test "leaving for a smaller house while a pump plays out leaves nothing of the old one" {
-  tab = open_tab("/?house=organists-hut")
+  tab = open_muted("/?house=organists-hut")
   tab.click("Houses")
   tab.click("Crooked Manor, 0 stars")
   tab.click("Pump C2")
@@ -82,7 +79,7 @@ test "leaving for a smaller house while a pump plays out leaves nothing of the o
 }
 
 test "with no house named, or an unknown one, the page opens at the first that isn't level yet" {
-  tab = open_tab("/?house=nowhere")
+  tab = open_muted("/?house=nowhere")
   expect title(tab) == "Tilt Cottage"
   pump(tab, tilt_cottage_solution)
   tab.visit("/")
@@ -90,14 +87,14 @@ test "with no house named, or an unknown one, the page opens at the first that i
 }
 
 test "saved pumps that don't fit the house are passed over" {
-  tab = open_tab("/")
+  tab = open_muted("/")
   tab.store(:local, "progress", `{"stars":{},"unfinished":{"tilt-cottage":[2,99,5]}}`)
   tab.reload()
   expect heights(tab) == "4 3 3 4 3 3" and tally(tab) == "2 6 0 2/3"
 }
 
 test "two tabs keep each other's stars" {
-  (one, other) = (open_tab("/?house=tilt-cottage"), open_tab("/?house=bog-end"))
+  (one, other) = (open_muted("/?house=tilt-cottage"), open_muted("/?house=bog-end"))
   pump(other, "C1")
   pump(one, tilt_cottage_solution)
   pump(other, "C2 B1 C1 A2 C2 B2 B2")
@@ -106,7 +103,7 @@ test "two tabs keep each other's stars" {
 }
 
 test "the house of the day can be played from its hints, and keeps its stars" {
-  tab = open_tab("/")
+  tab = open_muted("/")
   tab.click("Houses")
   tab.click(css(".more a:first-child"))
   expect title(tab).starts_with("The House of 20")
@@ -120,10 +117,17 @@ test "the house of the day can be played from its hints, and keeps its stars" {
 }
 
 test "a house at random is the same house for a friend who opens its address" {
-  tab = open_tab("/")
+  tab = open_muted("/")
   tab.click("Houses")
   tab.click("A house at random")
   friend = open_tab(tab.address(), browser: "friend")
   expect title(tab).starts_with("Plot ") and title(friend) == title(tab)
   expect friend.texts(css(".jack")) == tab.texts(css(".jack"))
+}
+
+test "clicking, typing and reloading at random never breaks the page" {
+  set_time_limit(5m)
+  tab = open_muted("/?house=sinkhole-villa")
+  tab.set_frame_rate(4)
+  tab.run_random_steps(150)
 }

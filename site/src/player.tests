@@ -1,5 +1,13 @@
 // What page tests do and read, over and over.
-import test_tabs { BrowserTab, css, wait }
+import test_tabs { BrowserTab, css, open_tab, wait }
+
+// The simulated browser has no sound, so a test that makes any has to move to Chromium, which is
+// far slower. Most tests start here for that reason.
+pub fn open_muted(address: Str) -> BrowserTab {
+  tab = open_tab(address)
+  if tab.is_visible("Turn sound off") { tab.click("Turn sound off") }
+  tab
+}
 
 // Pumps jacks on the plan, as in "A1 B2", and waits for the house to come to rest.
 pub fn pump(tab: BrowserTab, names: Str) {
