@@ -30,6 +30,9 @@ test "a jack in the cutaway can be pumped, and is marked with its load" {
   expect heights(tab) == "4 3 3 4 3 2"
   expect tab.texts(css(".footing .name")) == ["A1", "B1", "C1", "A2", "B2", "C2"]
   expect tab.texts(css(".footing .load")) == ["7/15", "8/18", "7/15", "7/15", "9/18", "6/15"]
+
+  // A ram stands 17 units a notch above its jack's body, whose top is at -36.
+  expect tab.attribute(css("#footing-2 .ram"), "d") == "M0 -87 V-10"
 }
 
 test "a door is stuck until its two jacks are at the same height" {
@@ -38,6 +41,10 @@ test "a door is stuck until its two jacks are at the same height" {
   expect tab.count(css("#wall-1 .door.stuck")) == 1 and tab.count(css("#wall-3 .door.stuck")) == 0
   pump(tab, "C1 B2")
   expect tab.count(css("#wall-1 .door.stuck")) == 0 and tab.count(css("#wall-3 .door.stuck")) == 1
+
+  // A shut door's leaf lies along its wall, and an open one has swung out past its hinge.
+  expect transform_of(tab, "#wall-0 .door > g:nth-of-type(2)")[0] == 1.0
+  expect transform_of(tab, "#wall-1 .door > g:nth-of-type(2)")[0] < 0.0
 }
 
 test "furniture is drawn in the corner that it has rolled to" {

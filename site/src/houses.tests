@@ -1,4 +1,4 @@
-import test_tabs { BrowserTab, css, open_tab }
+import test_tabs { BrowserTab, css, open_blank_tab, open_tab }
 import ./player { heights, open_muted, pump, tally }
 import ./street
 
@@ -130,4 +130,20 @@ test "clicking, typing and reloading at random never breaks the page" {
   tab = open_muted("/?house=sinkhole-villa")
   tab.set_frame_rate(4)
   tab.run_random_steps(150)
+}
+
+test "the house of the day goes by the player's own calendar" {
+  set_time_limit(2m)
+  var links = List<Text>()
+
+  // These two are 25 hours apart, so they're never on the same day.
+  for zone in ["Pacific/Pago_Pago", "Pacific/Kiritimati"] {
+    tab = open_blank_tab(browser: zone)
+    tab.set_time_zone(zone)
+    tab.visit("/")
+    tab.click("Houses")
+    links.push(tab.attribute(css(".more a:first-child"), "href") else "")
+  }
+
+  expect links[0] < links[1]
 }
