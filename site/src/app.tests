@@ -50,8 +50,7 @@ test "a jack rises before the furniture rolls, and Undo in between leaves nothin
   expect heights(tab) == "4 3 3 4 3 2"
   expect tab.attribute(css(".piece"), "aria-label") == "The bookcase, 2 tonnes on C1"
   tab.click("Undo")
-  wait(2s)
-  expect heights(tab) == "4 3 2 4 3 2"
+  always(() => heights(tab) == "4 3 2 4 3 2", () => wait(2s))
   expect tab.attribute(css(".piece"), "aria-label") == "The bookcase, 2 tonnes on C1"
 }
 
