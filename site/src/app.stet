@@ -2,15 +2,15 @@
 import icons { Icon }
 import site
 import widgets/shortcuts
+import ./blueprint { Blueprint }
+import ./commentary { Commentary }
+import ./game
 import ./help { Help }
-import ./keys
 import ./houses { HousePicker }
+import ./keys
+import ./scene { Scene }
 import ./sound
 import ./verdict { Verdict }
-import ./blueprint { Blueprint }
-import ./game
-import ./commentary { Commentary }
-import ./scene { Scene }
 
 // The built site works from any folder.
 const config = site.Config { base: "./" }

@@ -1,10 +1,10 @@
 // The house from above, with every number that the rules go by, and a button for each jack.
 // Positions are counted in bays from the back left jack, and blueprint.css turns them into lengths.
 import icons { Icon }
-import ./pump { can_pump }
 import ./game
 import ./house { House }
 import ./plan { Furniture, Jack, Plan }
+import ./pump { can_pump }
 
 pub view Blueprint(house: House) {
   plan = house.plan

@@ -1,10 +1,10 @@
 // The house with its front cut away. Things are drawn from back to front, and from left to right.
+import ./furniture { PieceOnFloor }
 import ./house { House }
 import ./jacks { Jacks }
 import ./job { Paint }
 import ./plan { Jack }
 import ./pose { Pose, outline }
-import ./furniture { PieceOnFloor }
 import ./roof { Attic, Housewarming, RoofPatterns, Tiles }
 import ./scenery { Scenery }
 import ./walls { WallPanel, WallPatterns }

@@ -2,13 +2,13 @@
 import router
 import storage
 import extra/undo
-import ./progress { Progress }
 import ./foreman { Advice, advise }
 import ./house { House }
-import ./pump { Beat, Event }
-import ./outcome { Outcome }
 import ./job { Attempt, Job }
+import ./outcome { Outcome }
 import ./plan { Jack }
+import ./progress { Progress }
+import ./pump { Beat, Event }
 import ./sound
 import ./street
 

@@ -1,5 +1,5 @@
-import ./house { House }
 import ./helpers { expect_sound }
+import ./house { House }
 import ./pump { can_pump, pumped }
 
 test "every house starts crooked, whole and at rest, and its solution earns three stars" {
