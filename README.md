@@ -34,7 +34,7 @@ These hold for any house and any pump (house.stet, pump.stet, job.stet and progr
 - The loads total the building's weight, none is negative, and each is the jack's share of its walls plus the furniture above it. Heights are whole numbers by their type.
 - The lift itself, before anything rolls, raises just that jack by one notch. It never lightens that jack or adds to another's load, and it lightens each neighbor unless their wall is too steep for a notch to matter.
 - At each step after that, nothing rises, a footing sinks only if it's overloaded, a wall cracks only if it's past its limit, no crack heals, and furniture only rolls downhill.
-- The house always comes to rest. By then every wall that's past its limit is cracked, every piece is in a lowest corner of its room, and no footing above the bedrock is overloaded.
+- A pump never panics, and the house always comes to rest. By then every wall that's past its limit is cracked, every piece is in a lowest corner of its room, and no footing above the bedrock is overloaded.
 - Stars are given exactly as described above, and recording a result never lowers those already earned.
 
 ## What's only tested

@@ -16,6 +16,7 @@ pub fn can_pump(house: House, jack: Jack) -> Bool {
 pub fn pump(before: House, jack: Jack) -> List<Beat> {
   require can_pump(before, jack)
   claim terminates
+  claim never panics
   claim result.size > 0 and is_lift(before, jack, result[0].house)
   claim is_lawful_run(result)
   claim is_at_rest(result[result.size - 1].house)
