@@ -20,6 +20,13 @@ pub fn pump(before: House, jack: Jack) -> List<Beat> {
   claim result.size > 0 and is_lift(before, jack, result[0].house)
   claim is_lawful_run(result)
   claim is_at_rest(result[result.size - 1].house)
+  claim every beat in result { identical(beat.house.plan, before.plan) }
+
+  // A wall ends up cracked just if it was already, or was past its limit at any moment.
+  claim every index, wall in before.plan.walls {
+    result[result.size - 1].house.cracks[index]
+      == (before.cracks[index] or any beat in result { is_strained(beat.house, wall) })
+  }
 
   var house = copy before
   house.heights[jack] += 1
@@ -31,6 +38,11 @@ pub fn pump(before: House, jack: Jack) -> List<Beat> {
     decreases house.heights.sum()
     invariant beats.size > 0 and identical(beats[beats.size - 1].house, house)
     invariant is_lift(before, jack, beats[0].house) and is_lawful_run(beats)
+    invariant every beat in beats { identical(beat.house.plan, before.plan) }
+    invariant every index, wall in before.plan.walls {
+      (house.cracks[index] or is_strained(house, wall))
+        == (before.cracks[index] or any beat in beats { is_strained(beat.house, wall) })
+    }
 
     cracked = with_walls_cracked(house)
     if cracked.cracks != house.cracks { beats.push(Beat { event: :crack, house: cracked }) }

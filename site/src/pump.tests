@@ -10,6 +10,13 @@ test "a wall at its limit holds, and one notch more cracks it" {
   expect pumped(at_limit, 2).cracks == [false, true, false, false, true, false, false]
 }
 
+test "a wall that's past its limit for a moment cracks, though its jack sinks straight back" {
+  house = cottage([2, 2, 3, 2, 2, 2], strengths: [30, 30, 8, 30, 30, 30], limit: 1)
+  expect events(house, 2) == [:lift, :crack, :sink]
+  expect pumped(house, 2).heights == house.heights
+  expect pumped(house, 2).cracks == [false, true, false, false, true, false, false]
+}
+
 test "a footing bears exactly its strength, and sinks under a tonne more" {
   expect events(cottage([2, 2, 2, 2, 2, 2], strengths: [30, 30, 8, 30, 30, 30]), 2) == [:lift]
   weaker = cottage([2, 2, 2, 2, 2, 2], strengths: [30, 30, 7, 30, 30, 30])
