@@ -19,6 +19,7 @@ pub fn pump(before: House, jack: Jack) -> List<Beat> {
   claim never panics
   claim result.size > 0 and is_lift(before, jack, result[0].house)
   claim is_lawful_run(result)
+  claim result[0].event == :lift and is_in_order(result)
   claim is_at_rest(result[result.size - 1].house)
   claim every beat in result { identical(beat.house.plan, before.plan) }
 
@@ -38,6 +39,7 @@ pub fn pump(before: House, jack: Jack) -> List<Beat> {
     decreases house.heights.sum()
     invariant beats.size > 0 and identical(beats[beats.size - 1].house, house)
     invariant is_lift(before, jack, beats[0].house) and is_lawful_run(beats)
+    invariant beats[0].event == :lift and is_in_order(beats)
     invariant every beat in beats { identical(beat.house.plan, before.plan) }
     invariant every index, wall in before.plan.walls {
       (house.cracks[index] or is_strained(house, wall))
@@ -65,6 +67,7 @@ pub fn pumped(before: House, jack: Jack) -> House {
 fn with_walls_cracked(house: House) -> House {
   claim is_lawful(house, result) and strained_walls_are_cracked(result)
   claim identical(result, House { ..house, cracks: result.cracks })
+  claim result.cracks == house.cracks or is_next(house, :crack, result)
 
   cracks = List.filled_by(house.cracks.size, index => {
     wall = house.plan.walls[index]
@@ -75,8 +78,10 @@ fn with_walls_cracked(house: House) -> House {
 }
 
 fn with_furniture_rolled(house: House) -> House {
+  proved require strained_walls_are_cracked(house)
   claim is_lawful(house, result) and furniture_is_lowest(result)
   claim identical(result, House { ..house, corners: result.corners })
+  claim result.corners == house.corners or is_next(house, :roll, result)
 
   House {
     ..house,
@@ -86,8 +91,10 @@ fn with_furniture_rolled(house: House) -> House {
 
 // All the overloaded footings sink together, so the order of the jacks doesn't matter.
 fn with_footings_sunk(house: House) -> House {
+  proved require strained_walls_are_cracked(house) and furniture_is_lowest(house)
   claim is_lawful(house, result)
   claim identical(result, House { ..house, heights: result.heights })
+  claim result.heights == house.heights or is_next(house, :sink, result)
   claim if result.heights == house.heights {
     footings_hold(house)
   } else {
@@ -151,6 +158,55 @@ spec fn furniture_only_rolls_downhill(before: House, after: House) -> Bool {
     after.corners[index] == before.corners[index]
       or before.heights[piece.jacks[after.corners[index]]]
         < before.heights[piece.jacks[before.corners[index]]]
+  }
+}
+
+spec fn is_in_order(beats: [Beat]) -> Bool {
+  every i in 1..beats.size { is_next(beats[i - 1].house, beats[i].event, beats[i].house) }
+}
+
+// Walls crack before furniture rolls, and furniture rolls before footings sink. Each beat changes
+// something, does all that's due of its own kind, and does nothing else.
+spec fn is_next(before: House, event: Event, after: House) -> Bool {
+  opaque
+
+  match event {
+    :lift => false
+    :crack => not strained_walls_are_cracked(before)
+      and identical(after, House { ..before, cracks: after.cracks })
+      and strained_walls_are_cracked(after)
+    :roll => strained_walls_are_cracked(before)
+      and not furniture_is_lowest(before)
+      and identical(after, House { ..before, corners: after.corners })
+      and furniture_is_lowest(after)
+      and ties_go_clockwise(before, after)
+    :sink => strained_walls_are_cracked(before)
+      and furniture_is_lowest(before)
+      and not footings_hold(before)
+      and identical(after, House { ..before, heights: after.heights })
+      and overloaded_footings_all_sink(before, after)
+  }
+}
+
+// Going clockwise from where a piece was, every corner before the one that it stops at is higher.
+spec fn ties_go_clockwise(before: House, after: House) -> Bool {
+  every index, piece in before.plan.pieces {
+    (from, to) = (before.corners[index], after.corners[index])
+    every passed in 0..4 {
+      if turns_between(from, passed) < turns_between(from, to) {
+        before.heights[piece.jacks[passed]] > before.heights[piece.jacks[to]]
+      }
+    }
+  }
+}
+
+spec fn turns_between(from: Int, to: Int) -> Int {
+  if to >= from { to - from } else { to - from + 4 }
+}
+
+spec fn overloaded_footings_all_sink(before: House, after: House) -> Bool {
+  every jack, height in before.heights {
+    if height > bedrock and is_overloaded(before, jack) { after.heights[jack] == height - 1 }
   }
 }
 
