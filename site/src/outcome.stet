@@ -1,18 +1,34 @@
 // All that comes of one pump, to report after it or to forecast before it.
 import ./house { House }
 import ./plan { Jack }
-import ./pump { Beat, can_pump, pump }
+import ./pump { Beat, can_pump, pump, pumped, rolling_is_harmless }
 
-pub data Outcome { before: House, jack: Jack, beats: List<Beat> }
+pub type Outcome { before: House, jack: Jack, beats: List<Beat> }
+  // A forecast or a report is never of anything but the real pump.
+  claim can_pump(@before, @jack)
+    and pump(@before, @jack) returns _
+    and identical(@beats, pump(@before, @jack))
 
 pub fn Outcome.of(before: House, jack: Jack) -> Outcome? {
+  claim (result is none) == not can_pump(before, jack)
+  claim if result is some(outcome) { identical(outcome.before, before) and outcome.jack == jack }
+
   if not can_pump(before, jack) { return none }
   Outcome { before, jack, beats: pump(before, jack) }
 }
 
-pub fn Outcome.after(self) -> read House { @beats[@beats.size - 1].house }
+pub fn Outcome.after(self) -> read House {
+  claim identical(result, pumped(@before, @jack))
+
+  @beats[@beats.size - 1].house
+}
 
 pub fn Outcome.notches_sunk(self, jack: Jack) -> Int {
+  claim result
+    == @before.heights[jack]
+      + (if jack == @jack { 1 } else { 0 })
+      - pumped(@before, @jack).heights[jack]
+
   @beats[0].house.heights[jack] - @after().heights[jack]
 }
 
@@ -20,7 +36,14 @@ pub fn Outcome.cracks_wall(self, wall: Size) -> Bool {
   @after().cracks[wall] and not @before.cracks[wall]
 }
 
-pub fn Outcome.does_harm(self) -> Bool { @beats.any(beat => beat.event is :sink | :crack) }
+pub fn Outcome.does_harm(self) -> Bool {
+  // A pump that's shown as harmless cracks nothing and sinks nothing.
+  spec last = @beats[@beats.size - 1].house
+  claim result or (last.cracks == @before.cracks and last.heights == @beats[0].house.heights)
+
+  proof rolling_is_harmless(@beats)
+  @beats.any(beat => beat.event is :sink | :crack)
+}
 
 pub fn Outcome.report(self) -> Text {
   var clauses = ["{@before.plan.name_of(@jack)} goes up a notch"] + @mishaps()

@@ -59,6 +59,9 @@ pub fn pump(before: House, jack: Jack) -> List<Beat> {
 // The house once it has come to rest after a pump.
 pub fn pumped(before: House, jack: Jack) -> House {
   require can_pump(before, jack)
+  claim terminates
+  claim never panics
+  claim identical(result, pump(before, jack)[pump(before, jack).size - 1].house)
 
   beats = pump(before, jack)
   beats[beats.size - 1].house
@@ -238,4 +241,15 @@ spec fn is_overloaded(house: House, jack: Int) -> Bool {
 spec fn is_strained(house: House, wall: Wall) -> Bool {
   house.heights[wall.from] - house.heights[wall.to] > wall.limit
     or house.heights[wall.to] - house.heights[wall.from] > wall.limit
+}
+
+// If no beat is named for a crack or a sinking, then there was none.
+pub proof fn rolling_is_harmless(beats: [Beat]) {
+  require is_in_order(beats)
+  claim if every beat in beats { beat.event is :lift | :roll } {
+    every i in 0..beats.size {
+      beats[i].house.cracks == beats[0].house.cracks
+        and beats[i].house.heights == beats[0].house.heights
+    }
+  }
 }
