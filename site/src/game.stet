@@ -15,8 +15,8 @@ import ./street
 live saved = storage.slot("progress", Progress {})
 pub live progress = @saved.value
 
-pub var job: Job = street.jobs[0]
-pub var attempt = Attempt { house: street.jobs[0].start }
+pub var attempt = Attempt(street.jobs[0])
+pub live job = @attempt.job
 var history = undo.History<Attempt>.new()
 
 // A pump counts at once, but what it sets off is shown a beat at a time. This is the current beat.
@@ -57,8 +57,7 @@ fn first_unsolved() -> Job {
 // Takes a job up where it was left, with its pumps there to undo.
 fn open(chosen: Job) {
   stop_playing()
-  @job = chosen
-  @attempt = Attempt { house: chosen.start }
+  @attempt = Attempt(chosen)
   @aimed = none
   @advice = none
   @history.clear()
@@ -138,7 +137,7 @@ pub fn redo() {
 
 // This is one step like any other, so Undo reverses it.
 pub fn take_back_several(count: Size) {
-  earlier = @job.replay(@attempt.pumps[..@attempt.pumps.size - count])
+  earlier = @attempt.earlier(count)
   @history.change(edit @attempt, it => it = earlier)
   jump()
 }
