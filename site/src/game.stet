@@ -61,14 +61,14 @@ fn open(chosen: Job) {
   @aimed = none
   @advice = none
   @history.clear()
-  for jack in @progress.unfinished.get(chosen.id) else [] { _ = pump_and_record(jack) }
+  for jack in @progress.pumps_for(chosen.id) { _ = pump_and_record(jack) }
 }
 
 // Everything that changes the attempt ends here.
 fn note_change() {
   @advice = none
-  (current, so_far) = (@job, @attempt)
-  @saved.change(it => it.record(current, so_far))
+  so_far = @attempt
+  @saved.change(it => it.record(so_far))
 }
 
 pub fn aim(jack: Jack) { @aimed = jack }

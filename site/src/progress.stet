@@ -1,6 +1,6 @@
 // What the browser remembers from one visit to the next.
 import json { Json }
-import ./job { Attempt, Job, Stars }
+import ./job { Attempt, Stars }
 import ./plan { Jack }
 
 // Both maps are keyed by a job's id.
@@ -12,13 +12,37 @@ pub data Progress {
 
 pub Progress is Json
 
-pub fn Progress.stars_for(self, id: Str) -> Stars { @stars.get(id) else 0 }
+pub fn Progress.stars_for(self, id: Str) -> Stars {
+  claim result == if @stars.has(id) { @stars[id] } else { 0 }
 
-pub fn Progress.record(edit self, job: Job, attempt: Attempt) {
+  @stars.get(id) else 0
+}
+
+// The pumps to make again when a house is opened.
+pub fn Progress.pumps_for(self, id: Str) -> List<Jack> {
+  claim if @unfinished.has(id) { result == @unfinished[id] } else { result.is_empty() }
+
+  @unfinished.get(id) else []
+}
+
+pub fn Progress.record(edit self, attempt: Attempt) {
   // Stars are never lost, however badly a house is played again.
   claim every id, earned in old @stars { @stars_for(id) >= earned }
-  claim @stars_for(job.id) == max((old self).stars_for(job.id), attempt.stars(job.par()))
+  claim @stars_for(attempt.job.id)
+    == max((old self).stars_for(attempt.job.id), attempt.stars(attempt.job.par()))
 
+  // Unfinished work is kept exactly, and a house that was leveled starts afresh.
+  claim @pumps_for(attempt.job.id) == if attempt.house.is_level() { [] } else { attempt.pumps }
+
+  // Playing one house never touches another's stars or pumps.
+  claim every other: Text {
+    if other != attempt.job.id {
+      @stars.get(other) == (old @stars).get(other)
+        and @unfinished.get(other) == (old @unfinished).get(other)
+    }
+  }
+
+  job = attempt.job
   earned = attempt.stars(job.par())
   if earned > @stars_for(job.id) { @stars[job.id] = earned }
   if earned > 0 or attempt.pumps.is_empty() {
