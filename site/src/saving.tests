@@ -1,0 +1,176 @@
+// What the page saves, and what a reload brings back.
+import json
+import random
+import test_tabs { BrowserTab, css, wait }
+import ./job { Attempt, Job }
+import ./plan { Jack }
+import ./player { heights, open_muted, pump }
+import ./progress { Progress }
+import ./street
+
+with test_tabs
+
+fn pump_count(tab: BrowserTab) -> Text { tab.texts(css(".tally dd"))[0] }
+
+fn count_after_reload(tab: BrowserTab) -> Text {
+  tab.reload()
+  pump_count(tab)
+}
+
+test "Undo is saved" {
+  tab = open_muted("/")
+  pump(tab, "C1")
+  tab.click("Undo")
+  expect count_after_reload(tab) == "0"
+}
+
+test "Redo is saved" {
+  tab = open_muted("/")
+  pump(tab, "C1")
+  tab.click("Undo")
+  tab.click("Redo")
+  expect count_after_reload(tab) == "1"
+}
+
+test "Restart is saved, and so is taking pumps back for the foreman" {
+  tab = open_muted("/?house=piano-teachers")
+  pump(tab, "C2 C1 C1 B2 C2")
+  tab.click("Hint")
+  tab.click("Take back 2 pumps")
+  expect count_after_reload(tab) == "3"
+  tab.click("Restart")
+  expect count_after_reload(tab) == "0"
+}
+
+test "a pump and its stars are saved at once, before it has played out" {
+  tab = open_muted("/?house=tilt-cottage")
+  pump(tab, "C1 C2 B1 B2")
+  tab.click("Pump C1")
+  expect count_after_reload(tab) == "5"
+  tab.click("Pump C2")
+  expect count_after_reload(tab) == "0"
+  tab.click("Houses")
+  expect tab.is_visible("Tilt Cottage, 3 stars")
+}
+
+test "leveling one house keeps the pumps in another" {
+  tab = open_muted("/?house=bog-end")
+  pump(tab, "C1")
+  tab.visit("/?house=tilt-cottage")
+  pump(tab, "C1 C2 B1 B2 C1 C2")
+  tab.visit("/?house=bog-end")
+  expect heights(tab) == "4 3 3 3 2 2" and pump_count(tab) == "1"
+}
+
+test "a wall that cracks as its jack sinks straight back is still cracked after a reload" {
+  tab = open_muted("/?house=bath-house")
+  pump(tab, "B2")
+  tab.reload()
+  expect heights(tab) == "5 3 5 4 3 2"
+  expect tab.attribute(css(".wall.cracked"), "aria-label") == "Wall B2 to C2, cracked"
+}
+
+// A player's session, as plain lists of pumps. Each house's list stands for what's saved.
+data Model {
+  jobs: List<Job>,
+  pumps: List<List<Jack>> = [[], []],
+  stars: List<Int> = [0, 0],
+  at: Int = 0,
+  undoable: List<List<Jack>> = [],
+  redoable: List<List<Jack>> = [],
+}
+
+fn Model.attempt(self) -> Attempt { @jobs[@at].replay(@pumps[@at]) }
+
+fn Model.change_to(edit self, take pumps: List<Jack>) {
+  if pumps == @pumps[@at] { return }
+  @undoable.push(replace(edit @pumps[@at], pumps))
+  @redoable = []
+  @stars[@at] = max(@stars[@at], @attempt().stars(@jobs[@at].par()))
+}
+
+fn Model.open(edit self, at: Int) {
+  if @attempt().house.is_level() { @pumps[@at] = [] }
+  @at = at
+  @undoable = List.filled_by(@pumps[at].size, count => @pumps[at][..count].list())
+  @redoable = []
+}
+
+fn expect_saved(tab: BrowserTab, model: Model) {
+  saved = json.decode<Progress>(tab.stored(:local, "progress") else `{}`)
+  for at, job in model.jobs {
+    is_level = job.replay(model.pumps[at]).house.is_level()
+    expect saved.pumps_for(job.id) == if is_level { [] } else { model.pumps[at] }
+    expect saved.stars_for(job.id) == model.stars[at]
+  }
+}
+
+type Move = pump | solve | undo | redo | restart | pause | reload | change_house
+
+// Pumps, Undo and Redo are the likeliest, so that the history gets deep.
+const likely_moves: List<Move> = Move.all + [:pump, :pump, :pump, :undo, :undo, :undo, :redo]
+
+test "after any moves, the page and what it has saved agree with plain lists of pumps" {
+  set_time_limit(2m)
+  var rng = random.new(each(0..8))
+  jobs = ["tilt-cottage", "organists-hut"].map(id => street.job_named(id) else panic("no such job"))
+  var model = Model { jobs: jobs.list() }
+  tab = open_muted("/?house=tilt-cottage")
+  tab.set_frame_rate(2)
+  for _ in 0..60 {
+    (job, pumps) = (copy model.jobs[model.at], copy model.pumps[model.at])
+    match likely_moves[rng.below(likely_moves.size)] {
+      :pump => {
+        jack = rng.below(job.start.heights.size)
+        tab.click(css("#footing-{jack}"))
+        model.change_to(job.replay(pumps + [jack]).pumps)
+      }
+      :solve => {
+        tab.press("r")
+        model.change_to([])
+        for step, jack in job.solution {
+          tab.click(css("#footing-{jack}"))
+          model.change_to(job.solution[..step + 1])
+        }
+      }
+      :undo => {
+        tab.press("z")
+        if model.undoable.pop() is some(earlier) {
+          model.redoable.push(pumps)
+          model.pumps[model.at] = earlier
+        }
+      }
+      :redo => {
+        tab.press("y")
+        if model.redoable.pop() is some(later) {
+          model.undoable.push(pumps)
+          model.pumps[model.at] = later
+        }
+      }
+      :restart => {
+        tab.press("r")
+        model.change_to([])
+      }
+      :pause => {
+        wait(4s)
+        expect heights(tab) == model.attempt().house.heights.map(it => "{it}").join(" ")
+      }
+      :reload => {
+        tab.reload()
+        model.open(model.at)
+      }
+      :change_house => {
+        model.open(1 - model.at)
+        tab.click("Houses")
+        tab.click(
+          "{model.jobs[model.at].title}, {model.stars[model.at].with_noun("star", "stars")}"
+        )
+      }
+    }
+
+    expect pump_count(tab) == "{model.pumps[model.at].size}"
+    expect tab.is_disabled("Undo") == model.undoable.is_empty()
+    expect tab.is_disabled("Redo") == model.redoable.is_empty()
+    expect_saved(tab, model)
+  }
+}
