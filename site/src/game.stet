@@ -12,12 +12,15 @@ import ./pump { Beat, Event }
 import ./sound
 import ./street
 
-live saved = storage.slot("progress", Progress {})
+live saved = storage.slot("progress", Progress {}, on.outside_change: catch_up())
 pub live progress = @saved.value
 
 pub var attempt = Attempt(street.jobs[0])
 pub live job = @attempt.job
 var history = undo.History<Attempt>.new()
+
+// Page tests check this after every event, so it covers controls that are added later.
+tested claim @progress.has_saved(@attempt)
 
 // A pump counts at once, but what it sets off is shown a beat at a time. This is the current beat.
 var playing: House? = none
@@ -62,6 +65,11 @@ fn open(chosen: Job) {
   @advice = none
   @history.clear()
   for jack in @progress.pumps_for(chosen.id) { _ = pump_and_record(jack) }
+}
+
+// If another tab has played this house, the next move here would otherwise save over its work.
+fn catch_up() {
+  if not @progress.has_saved(@attempt) { open(@job) }
 }
 
 // Everything that changes the attempt ends here.

@@ -25,6 +25,12 @@ pub fn Progress.pumps_for(self, id: Str) -> List<Jack> {
   @unfinished.get(id) else []
 }
 
+// Whether this attempt is what's saved for its house. A level one is saved as no pumps at all.
+pub fn Progress.has_saved(self, attempt: Attempt) -> Bool {
+  saved = attempt.job.replay(@pumps_for(attempt.job.id)).pumps
+  saved == attempt.pumps or (saved.is_empty() and attempt.house.is_level())
+}
+
 pub fn Progress.record(edit self, attempt: Attempt) {
   // Stars are never lost, however badly a house is played again.
   claim every id, earned in old @stars { @stars_for(id) >= earned }
@@ -33,6 +39,7 @@ pub fn Progress.record(edit self, attempt: Attempt) {
 
   // Unfinished work is kept exactly, and a house that was leveled starts afresh.
   claim @pumps_for(attempt.job.id) == if attempt.house.is_level() { [] } else { attempt.pumps }
+  claim @has_saved(attempt)
 
   // Playing one house never touches another's stars or pumps.
   claim every other: Text {

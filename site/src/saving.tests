@@ -70,6 +70,36 @@ test "a wall that cracks as its jack sinks straight back is still cracked after 
   expect tab.attribute(css(".wall.cracked"), "aria-label") == "Wall B2 to C2, cracked"
 }
 
+test "a tab that was left open doesn't save over the work that another has done on its house" {
+  left_open = open_muted("/?house=bog-end")
+  pump(left_open, "C1")
+  other = open_muted("/?house=bog-end")
+  pump(other, "C2 B1 C1")
+  pump(left_open, "A2")
+  expect count_after_reload(other) == "5"
+  other.click("Undo")
+  wait(1s)
+  left_open.click("Undo")
+  expect count_after_reload(other) == "3" and heights(left_open) == "4 4 3 3 2 3"
+}
+
+test "work on another house, in another tab, leaves this tab's result and its Redo alone" {
+  (one, other) = (open_muted("/?house=tilt-cottage"), open_muted("/?house=bog-end"))
+  pump(other, "C1 C2")
+  other.click("Undo")
+  pump(one, "C1 C2 B1 B2 C1 C2")
+  other.click("Redo")
+  wait(1s)
+  expect one.is_visible("Dead level!") and pump_count(other) == "2"
+}
+
+test "a house can still be leveled when nothing can be saved" {
+  tab = open_muted("/?house=tilt-cottage")
+  tab.set_storage_full(true)
+  pump(tab, "C1 C2 B1 B2 C1 C2")
+  expect tab.is_visible("Dead level!")
+}
+
 // A player's session, as plain lists of pumps. Each house's list stands for what's saved.
 data Model {
   jobs: List<Job>,
