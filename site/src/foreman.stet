@@ -9,6 +9,9 @@ pub type Advice = pump(Jack) | take_back(count: Size)
 
 // The next pump, or else the fewest pumps to take back. There's no advice for a level house.
 pub fn advise(job: Job, pumps: [Jack]) -> Advice? {
+  claim (result is none) == job.replay(pumps).house.is_level()
+  claim if result is some(:take_back(count)) { 1 <= count <= pumps.size }
+
   if job.replay(pumps).house.is_level() { return none }
 
   var search = Search { finish: job.replay(job.solution).house.heights[0] }
