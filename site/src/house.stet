@@ -28,7 +28,11 @@ pub fn House.new(take plan: Plan, take heights: List<Height>, take corners: List
 pub fn House.slope(self, wall: Wall) -> Int { @heights[wall.from] - @heights[wall.to] }
 
 // A door swings free when its wall is square, and is stuck otherwise.
-pub fn House.is_square(self, wall: Wall) -> Bool { @slope(wall) == 0 }
+pub fn House.is_square(self, wall: Wall) -> Bool {
+  claim result == (@heights[wall.from] == @heights[wall.to])
+
+  @slope(wall) == 0
+}
 
 pub fn House.free_door_count(self) -> Size {
   @plan.walls.count(wall => @plan.has_door(wall) and @is_square(wall))

@@ -1,7 +1,7 @@
 // All that comes of one pump, to report after it or to forecast before it.
 import ./house { House }
 import ./plan { Jack }
-import ./pump { Beat, can_pump, pump, pumped, rolling_is_harmless }
+import ./pump { Beat, can_pump, harm_is_named, pump, pumped }
 
 pub type Outcome { before: House, jack: Jack, beats: List<Beat> }
   // A forecast or a report is never of anything but the real pump.
@@ -37,11 +37,11 @@ pub fn Outcome.cracks_wall(self, wall: Size) -> Bool {
 }
 
 pub fn Outcome.does_harm(self) -> Bool {
-  // A pump that's shown as harmless cracks nothing and sinks nothing.
+  // A pump is shown as harmful just if it cracks a wall or sinks a footing.
   spec last = @beats[@beats.size - 1].house
-  claim result or (last.cracks == @before.cracks and last.heights == @beats[0].house.heights)
+  claim result == (last.cracks != @before.cracks or last.heights != @beats[0].house.heights)
 
-  proof rolling_is_harmless(@beats)
+  proof harm_is_named(@beats)
   @beats.any(beat => beat.event is :sink | :crack)
 }
 

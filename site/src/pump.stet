@@ -9,6 +9,8 @@ pub type Event = lift | crack | roll | sink
 pub data Beat { event: Event, house: House }
 
 pub fn can_pump(house: House, jack: Jack) -> Bool {
+  claim result == (house.heights.get(jack) is some(0..=6))
+
   jack < house.heights.size and house.heights[jack] < top_notch
 }
 
@@ -243,13 +245,17 @@ spec fn is_strained(house: House, wall: Wall) -> Bool {
     or house.heights[wall.to] - house.heights[wall.from] > wall.limit
 }
 
-// If no beat is named for a crack or a sinking, then there was none.
-pub proof fn rolling_is_harmless(beats: [Beat]) {
-  require is_in_order(beats)
-  claim if every beat in beats { beat.event is :lift | :roll } {
-    every i in 0..beats.size {
-      beats[i].house.cracks == beats[0].house.cracks
-        and beats[i].house.heights == beats[0].house.heights
-    }
-  }
+// A run has a beat that's named for a crack or a sinking just if it ends with more cracked or sunk.
+pub proof fn harm_is_named(beats: [Beat]) {
+  require beats.size > 0 and beats[0].event == :lift and is_lawful_run(beats) and is_in_order(beats)
+
+  spec first = beats[0].house
+  spec last = beats[beats.size - 1].house
+  claim identical(last.plan, first.plan)
+  claim every jack, height in first.heights { last.heights[jack] <= height }
+  claim every index, is_cracked in first.cracks { last.cracks[index] or not is_cracked }
+  claim beats.any(beat => beat.event is :sink | :crack)
+    == (last.cracks != first.cracks or last.heights != first.heights)
+
+  if beats.size > 1 { harm_is_named(beats[..beats.size - 1]) }
 }
