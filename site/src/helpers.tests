@@ -20,9 +20,30 @@ pub fn cottage(
   House.new(plan, heights, [piano_corner])
 }
 
+// Each two neighbors have one wall and no others have any, and each piece's corners go round a
+// room.
+fn expect_grid(plan: Plan) {
+  expect plan.rows() * plan.columns == plan.jack_count()
+  for to in 0..plan.jack_count() {
+    for from in 0..to {
+      distance =
+        (plan.column_of(to) - plan.column_of(from)).abs() + plan.row_of(to) - plan.row_of(from)
+      expect plan.walls.count(wall => wall.from == from and wall.to == to)
+        == if distance == 1 { 1 } else { 0 }
+    }
+  }
+
+  for piece in plan.pieces {
+    (x, y) = (plan.column_of(piece.jacks[0]), plan.row_of(piece.jacks[0]))
+    expect piece.jacks.map(jack => (plan.column_of(jack), plan.row_of(jack)))
+      == [(x, y), (x + 1, y), (x + 1, y + 1), (x, y + 1)]
+  }
+}
+
 // What every job has to be, whether it was written by hand or made up.
 pub fn expect_sound(job: Job) {
   start = job.start
+  expect_grid(start.plan)
   expect not start.is_level() and start.crack_count() == 0
   expect start.plan.walls.all(wall => start.slope(wall).abs() <= wall.limit)
   for jack, load in start.loads() { expect load <= start.plan.strengths[jack] }

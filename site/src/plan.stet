@@ -64,20 +64,49 @@ pub fn Plan.name_of(self, jack: Jack) -> Text { jack_name(jack, @columns) }
 // The walls of a grid, in the order that they're read on the plan: those along the back row, then
 // those that join it to the next row, and so on. `limit_of` is given each wall's position.
 pub fn grid_walls(columns: Size, rows: Size, limit_of: fn(Size) -> Size) -> List<Wall> {
+  claim every row in 0..rows { row_is_walled(result, columns, row) }
+  claim every row in 0..rows - 1 { row_is_joined(result, columns, row) }
+
   var walls = List<Wall>()
   for row in 0..rows {
+    invariant every done in 0..row {
+      row_is_walled(walls, columns, done) and row_is_joined(walls, columns, done)
+    }
+
     first = row * columns
+    spec earlier_rows = walls
     for from in first..first + columns - 1 {
+      invariant walls.starts_with(earlier_rows)
+      invariant every done in first..from { has_wall(walls, done, done + 1) }
+
       walls.push(Wall { from, to: from + 1, limit: limit_of(walls.size) })
     }
 
     if row == rows - 1 { break }
+    spec so_far = walls
     for from in first..first + columns {
+      invariant walls.starts_with(so_far)
+      invariant every done in first..from { has_wall(walls, done, done + columns) }
+
       walls.push(Wall { from, to: from + columns, limit: limit_of(walls.size) })
     }
   }
 
   walls
+}
+
+// There's a wall between each two jacks that are side by side in this row.
+spec fn row_is_walled(walls: [Wall], columns: Int, row: Int) -> Bool {
+  every from in row * columns..row * columns + columns - 1 { has_wall(walls, from, from + 1) }
+}
+
+// There's a wall from each jack in this row to the one in front of it.
+spec fn row_is_joined(walls: [Wall], columns: Int, row: Int) -> Bool {
+  every from in row * columns..row * columns + columns { has_wall(walls, from, from + columns) }
+}
+
+spec fn has_wall(walls: [Wall], from: Int, to: Int) -> Bool {
+  any wall in walls { wall.from == from and wall.to == to }
 }
 
 // The jacks under the corners of a room, clockwise from its back left.
