@@ -76,6 +76,35 @@ test "a pump that would crack a wall marks that wall first" {
   expect tab.attribute(css(".wall.doomed"), "aria-label") == "Wall A1 to B1, limit 2"
 }
 
+test "a wall that has cracked isn't marked as about to" {
+  tab = open_muted("/")
+  pump(tab, "A1 A1")
+  expect tab.count(css(".wall.cracked")) == 1
+  expect tab.attribute(css(".wall.doomed"), "aria-label") == "Wall A1 to A2, limit 2"
+}
+
+test "there's no forecast, and no result, until a pump has played out" {
+  tab = open_muted("/")
+  tab.click("Pump C1")
+  expect tab.count(css("#forecast, .change")) == 0
+  wait(2s)
+  expect tab.count(css("#forecast")) == 1
+
+  pump(tab, "C2 B1 B2 C1")
+  tab.click("Pump C2")
+  expect not tab.is_visible("Dead level!")
+  wait(2s)
+  expect tab.is_visible("Dead level!")
+}
+
+test "the count of pumps is marked only once it's over par" {
+  tab = open_muted("/")
+  pump(tab, "A1 A2 C1 C2 B1 B2")
+  expect tab.count(css(".tally .over")) == 0
+  pump(tab, "C1")
+  expect tab.texts(css(".tally .over dd")) == ["7"]
+}
+
 test "a jack at the top of its travel says so, and costs no pump" {
   tab = open_muted("/")
   pump(tab, "A1 A1 A1")

@@ -34,6 +34,9 @@ test "soft ground is colored by its kind, and each ring shows how near its jack 
   expect tab.texts(css("#jack-0 .load")) == ["6/15"]
     and style_of(tab, "#jack-0", "--burden") == "40%"
   expect style_of(tab, "#jack-6", "--burden") == "100%"
+
+  // C2 carries exactly its strength, which isn't too much.
+  expect tab.count(css(".overloaded")) == 0
 }
 
 test "the keyboard's focus forecasts a sinking too" {

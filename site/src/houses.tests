@@ -1,4 +1,5 @@
 import test_tabs { BrowserTab, css, open_blank_tab, open_tab }
+import time
 import ./player { heights, open_muted, pump, tally }
 import ./street
 
@@ -78,6 +79,15 @@ test "leaving for a smaller house while a pump plays out leaves nothing of the o
   expect heights(tab) == "4 1 4 3" and tab.count(css(".footing")) == 4
 }
 
+test "a hint isn't carried to the next house" {
+  tab = open_muted("/")
+  tab.click("Hint")
+  expect tab.count(css(".hint")) == 1
+  tab.click("Houses")
+  tab.click("Bog End, 0 stars")
+  expect tab.count(css(".hint, .advised")) == 0
+}
+
 test "with no house named, or an unknown one, the page opens at the first that isn't level yet" {
   tab = open_muted("/?house=nowhere")
   expect title(tab) == "Tilt Cottage"
@@ -106,7 +116,7 @@ test "the house of the day can be played from its hints, and keeps its stars" {
   tab = open_muted("/")
   tab.click("Houses")
   tab.click(css(".more a:first-child"))
-  expect title(tab).starts_with("The House of 20")
+  expect title(tab) == "The House of {time.date(Clock.now())}"
   while not tab.is_visible("Dead level!") {
     tab.click("Hint")
     pump(tab, tab.texts(css(".jack.advised .name"))[0])
