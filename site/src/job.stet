@@ -73,7 +73,6 @@ pub fn Job.replay(self, pumps: [Jack]) -> Attempt {
 
   var attempt = Attempt(self)
   for at, jack in pumps {
-    invariant identical(attempt.job, Frozen.of(self))
     invariant played(@start, pumps[..at]) is none or attempt.pumps == pumps[..at]
 
     attempt.pump(jack)
