@@ -24,27 +24,47 @@ Decided here, where the brief is silent:
 - A jack only goes up, one notch at a time. Heights run from the bedrock at 0, where nothing can sink further, to 7.
 - Each wall weighs 6 tonnes, shared by its two jacks. Each notch between them moves a tonne to the higher one, until that has it all. The building's weight is its walls and its furniture.
 - Furniture stays in its room, and weighs on the jack under its corner. If another corner is lower it rolls to the lowest, and among equals to the first one clockwise.
-- After a lift, walls crack, then furniture rolls, and then every overloaded footing sinks a notch. That repeats until nothing sinks.
+- After a lift, walls crack, then furniture rolls, and then every overloaded footing sinks a notch. That repeats until nothing sinks. So a wall cracks if it's ever past its limit, even if its jack sinks straight back.
 - A crack doesn't end the game, and doesn't heal. A door is free just when its wall's two jacks are at the same height.
+- Every pump, Undo, Redo and Restart is saved at once, and each house keeps its own pumps and its best stars. A house that was leveled starts afresh when it's next opened.
+- If a house is open in two tabs, each follows the other's moves, and loses its Redo when it does.
+- An address gives the same house in every version, since addresses are shared and pumps are saved under them. New or changed houses need new ids.
 
 ## What's proved
 
-These hold for any house and any pump (house.stet, pump.stet, job.stet and progress.stet).
+These hold for any house and any pump, so long as memory doesn't run out.
 
+The house (plan.stet, house.stet and pump.stet):
+
+- A grid has a wall between every two neighbors.
 - The loads total the building's weight, none is negative, and each is the jack's share of its walls plus the furniture above it. Heights are whole numbers by their type.
 - The lift itself, before anything rolls, raises just that jack by one notch. It never lightens that jack or adds to another's load, and it lightens each neighbor unless their wall is too steep for a notch to matter.
 - At each step after that, nothing rises, a footing sinks only if it's overloaded, a wall cracks only if it's past its limit, no crack heals, and furniture only rolls downhill.
-- A pump never panics, and the house always comes to rest. By then every wall that's past its limit is cracked, every piece is in a lowest corner of its room, and no footing above the bedrock is overloaded.
-- Stars are given exactly as described above, and recording a result never lowers those already earned.
+- A wall ends up cracked just if it was already, or was past its limit at any moment of the pump.
+- Things crack, roll and sink in the order given above. Overloaded footings above the bedrock all sink together, and a tie between corners goes to the first one clockwise.
+- Pumping a jack that can go up never panics, and the house always comes to rest. By then every wall that's past its limit is cracked, every piece is in a lowest corner of its room, and no footing above the bedrock is overloaded.
+
+Playing it (outcome.stet, job.stet and progress.stet):
+
+- Forecasts, reports, replays, the hints and the check of par all get what that same pump gives. A pump counts as harmful just if it cracks a wall or sinks a footing. Putting that into words is only tested.
+- An attempt is always what its own pumps lead to from its job's start, so replaying them gives it back exactly. That's a rule of its type, and so covers the attempt on the page and all that Undo brings back. Going back several pumps, as Restart does, keeps just the earlier ones.
+- Stars are given exactly as described above, for the job's par. That par is right is only tested.
+- Recording an attempt keeps its pumps exactly, or clears them if the house is level, and keeps the better of its old and new stars. It changes nothing about any other house. That the page records each move is only tested.
+
+## What's checked as it runs
+
+- A plan's walls join only neighbors, and a house has one height for each jack, one corner for each piece and one crack or none for each wall.
+- Saved progress that can't be read is treated as none.
 
 ## What's only tested
 
-- The order in which things crack, roll and sink, and which corner wins a tie.
-- That the grid has a wall between every two neighbors, and that each house starts whole and at rest.
+- That each house on the street, and each made-up one that's tried, has a whole grid with no wall twice, has its furniture in real rooms, and starts whole and at rest.
 - That par on the twelve houses can be reached and can't be beaten without a crack. A test tries every sequence of pumps.
 - That a made-up house can be leveled in par. That's tried on generated seeds, and its par might be beaten.
-- That following the hints earns three stars. The foreman may miss a way that leaves the house lower than his own would, and then suggests taking pumps back.
-- All that the page shows and does: the plan, the cutaway, the forecasts, Undo, the keys and saving. Tests play the sounds without an error, but nobody has listened to them.
+- That addresses keep their houses. addresses.tests records the twelve, a hundred plots, a hundred days and the extremes of each, and checks three of them on the page.
+- That following the hints earns three stars, on the street and in made-up houses, and on five houses that they take back no more than they must. The foreman may miss a way that leaves the house lower than his own would, and then suggests taking pumps back.
+- That the page saves each move and reads it back, passing over saved pumps that don't fit. After every event in a page test, a `tested claim` in game.stet checks that the attempt is what's saved, and saving.tests compares long sessions with plain lists of pumps. If two tabs save within a few milliseconds, the browser may still lose one move.
+- All else that the page shows and does: the plan, the cutaway, the forecasts, Undo and the keys. Tests play the sounds without an error, but nobody has listened to them.
 
 ## The code
 
