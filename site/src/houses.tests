@@ -96,6 +96,20 @@ test "with no house named, or an unknown one, the page opens at the first that i
   expect title(tab) == "The Plasterer's Pride"
 }
 
+test "a house that was opened from the front page is still there after a reload, or Back" {
+  tab = open_muted("/")
+  pump(tab, tilt_cottage_solution)
+  tab.click("Play again")
+  pump(tab, "C1 C2")
+  tab.reload()
+  expect title(tab) == "Tilt Cottage" and tally(tab) == "2 6 0 2/3"
+
+  pump(tab, "B1 B2 C1 C2")
+  tab.click("Next house")
+  tab.back()
+  expect title(tab) == "Tilt Cottage"
+}
+
 test "saved pumps that don't fit the house are passed over" {
   tab = open_muted("/")
   tab.store(:local, "progress", `{"stars":{},"unfinished":{"tilt-cottage":[2,99,5]}}`)
