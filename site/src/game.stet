@@ -47,6 +47,9 @@ pub live forecast: Outcome? = if @playing is none and not @is_level and @aimed i
 
 live house_in_address = router.query("house") else ""
 
+// A reload, Back and a link that's sent to a friend all go by the address alone.
+tested claim @house_in_address == @job.id
+
 task follow_address {
   restart on @house_in_address
 
