@@ -28,6 +28,7 @@ Decided here, where the brief is silent:
 - A crack doesn't end the game, and doesn't heal. A door is free just when its wall's two jacks are at the same height.
 - Every pump, Undo, Redo and Restart is saved at once, and each house keeps its own pumps and its best stars. A house that was leveled starts afresh when it's next opened.
 - If a house is open in two tabs, each follows the other's moves, and loses its Redo when it does.
+- An address that names no house opens the first on the street that has no star, and is then changed to name it.
 - An address gives the same house in every version, since addresses are shared and pumps are saved under them. New or changed houses need new ids.
 
 ## What's proved

@@ -53,7 +53,9 @@ tested claim @house_in_address == @job.id
 task follow_address {
   restart on @house_in_address
 
-  open(street.job_named(@house_in_address) else first_unsolved())
+  chosen = street.job_named(@house_in_address) else first_unsolved()
+  open(chosen)
+  if chosen.id != @house_in_address { router.replace("?house={chosen.id}") }
 }
 
 fn first_unsolved() -> Job {

@@ -110,6 +110,15 @@ test "a house that was opened from the front page is still there after a reload,
   expect title(tab) == "Tilt Cottage"
 }
 
+test "the address is rewritten to name the house, and leaves no extra step for Back" {
+  (typed, id) = each(("", "tilt-cottage"), ("nowhere", "tilt-cottage"), ("plot-007", "plot-7"))
+  tab = open_muted("/?house=bog-end")
+  tab.visit("/?house={typed}")
+  expect tab.address() == "/?house={id}"
+  tab.back()
+  expect title(tab) == "Bog End"
+}
+
 test "saved pumps that don't fit the house are passed over" {
   tab = open_muted("/")
   tab.store(:local, "progress", `{"stars":{},"unfinished":{"tilt-cottage":[2,99,5]}}`)
