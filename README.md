@@ -7,7 +7,7 @@ Click a jack, on the plan or under the house, to raise it a notch. Point at one 
 It's written in Stet, whose pages are experimental, and has been tried only in Chromium. These need Node 22.15 or later:
 
     stet run --watch    # serves it at http://127.0.0.1:8080
-    stet test           # some tests need Chromium
+    stet test --scripts # some tests need Chromium
     stet prove
     stet release        # writes the site to site/dist
 
@@ -27,6 +27,7 @@ Decided here, where the brief is silent:
 - After a lift, walls crack, then furniture rolls, and then every overloaded footing sinks a notch. That repeats until nothing sinks. So a wall cracks if it's ever past its limit, even if its jack sinks straight back.
 - A crack doesn't end the game, and doesn't heal. A door is free just when its wall's two jacks are at the same height.
 - Every pump, Undo, Redo and Restart is saved at once, and each house keeps its own pumps and its best stars. A house that was leveled starts afresh when it's next opened.
+- What's saved outlasts a browser that's killed. Progress from versions before that was so is carried on, but those versions can't see what's been played since.
 - If a house is open in two tabs, each follows the other's moves, and loses its Redo when it does.
 - An address that names no house opens the first on the street that has no star, and is then changed to name it.
 - An address gives the same house in every version, since addresses are shared and pumps are saved under them. New or changed houses need new ids.

@@ -12,7 +12,13 @@ import ./pump { Beat, Event }
 import ./sound
 import ./street
 
-live saved = storage.slot("progress", Progress {}, on.outside_change: catch_up())
+// Only `:unsent` outlasts a browser that's killed. Earlier versions saved in `:local`, and what
+// they left there stands in until the first save.
+live saved_earlier = storage.slot("progress", Progress {}, on.outside_change: catch_up())
+
+live saved =
+  storage.slot("progress", @saved_earlier.value, area: :unsent, on.outside_change: catch_up())
+
 pub live progress = @saved.value
 
 pub var attempt = Attempt(street.jobs[0])

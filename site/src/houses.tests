@@ -121,7 +121,7 @@ test "the address is rewritten to name the house, and leaves no extra step for B
 
 test "saved pumps that don't fit the house are passed over" {
   tab = open_muted("/")
-  tab.store(:local, "progress", `{"stars":{},"unfinished":{"tilt-cottage":[2,99,5]}}`)
+  tab.store(:unsent, "progress", `{"stars":{},"unfinished":{"tilt-cottage":[2,99,5]}}`)
   tab.reload()
   expect heights(tab) == "4 3 3 4 3 3" and tally(tab) == "2 6 0 2/3"
 }

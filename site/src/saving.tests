@@ -1,7 +1,7 @@
 // What the page saves, and what a reload brings back.
 import json
 import random
-import test_tabs { BrowserTab, css, wait }
+import test_tabs { BrowserTab, css, open_blank_tab, wait }
 import ./job { Attempt, Job }
 import ./plan { Jack }
 import ./player { heights, open_muted, pump }
@@ -100,6 +100,30 @@ test "a house can still be leveled when nothing can be saved" {
   expect tab.is_visible("Dead level!")
 }
 
+const from_earlier_version = `{"stars":{"tilt-cottage":3},"unfinished":{"bog-end":[2,5]}}`
+
+test "what an earlier version saved is carried on, and doesn't come back once it's undone" {
+  tab = open_blank_tab()
+  tab.store(:local, "progress", from_earlier_version)
+  tab.visit("/")
+  expect tab.address() == "/?house=plasterers-pride"
+  tab.click("Turn sound off")
+  pump(tab, "A2")
+  tab.visit("/?house=bog-end")
+  expect pump_count(tab) == "2"
+  tab.click("Restart")
+  expect count_after_reload(tab) == "0"
+  tab.click("Houses")
+  expect tab.is_visible("Tilt Cottage, 3 stars")
+}
+
+test "until its first save, a tab follows one that's still running an earlier version" {
+  tab = open_muted("/?house=bog-end")
+  tab.store(:local, "progress", from_earlier_version)
+  pump(tab, "B1")
+  expect count_after_reload(tab) == "3"
+}
+
 // A player's session, as plain lists of pumps. Each house's list stands for what's saved.
 data Model {
   jobs: List<Job>,
@@ -127,7 +151,7 @@ fn Model.open(edit self, at: Int) {
 }
 
 fn expect_saved(tab: BrowserTab, model: Model) {
-  saved = json.decode<Progress>(tab.stored(:local, "progress") else `{}`)
+  saved = json.decode<Progress>(tab.stored(:unsent, "progress") else `{}`)
   for at, job in model.jobs {
     is_level = job.replay(model.pumps[at]).house.is_level()
     expect saved.pumps_for(job.id) == if is_level { [] } else { model.pumps[at] }
