@@ -1,5 +1,5 @@
 import test_tabs { css, open_blank_tab, open_tab, wait }
-import ./player { heights, open_muted, pump, tally }
+import ./player { heights, open_muted, open_touch_screen, pump, tally }
 
 with test_tabs
 
@@ -172,6 +172,16 @@ test "a tap pumps a jack, and leaves no forecast behind" {
   tab.tap("Pump C1")
   wait(2s)
   expect heights(tab) == "4 3 3 4 3 2" and tab.count(css("#forecast, .change")) == 0
+}
+
+test "a tap that's refused says why, and leaves no forecast behind after a Restart" {
+  set_time_limit(2m)
+  tab = open_touch_screen("/")
+  for _ in 0..4 { tab.tap(css("#footing-0")) }
+  wait(2s)
+  expect tab.texts(css("#forecast")) == ["A1 won't go any higher."]
+  tab.tap("Restart")
+  expect tab.texts(css("#forecast, .change")) == []
 }
 
 test "the scene keeps its size when a hint and a forecast fill a short window" {

@@ -1,11 +1,19 @@
 // What page tests do and read, over and over.
-import test_tabs { BrowserTab, css, open_tab, wait }
+import test_tabs { BrowserTab, css, open_blank_tab, open_tab, wait }
 
 // The simulated browser has no sound, so a test that makes any has to move to Chromium, which is
 // far slower. Most tests start here for that reason.
 pub fn open_muted(address: Str) -> BrowserTab {
   tab = open_tab(address)
   if tab.is_visible("Turn sound off") { tab.click("Turn sound off") }
+  tab
+}
+
+pub fn open_touch_screen(address: Str) -> BrowserTab {
+  tab = open_blank_tab()
+  tab.add_touch_screen()
+  tab.visit(address)
+  tab.tap("Turn sound off")
   tab
 }
 
