@@ -1,3 +1,4 @@
+import random
 import test_tabs { css, open_blank_tab, open_tab, wait }
 import ./player { heights, open_muted, open_touch_screen, pump, tally }
 
@@ -182,6 +183,27 @@ test "a tap that's refused says why, and leaves no forecast behind after a Resta
   expect tab.texts(css("#forecast")) == ["A1 won't go any higher."]
   tab.tap("Restart")
   expect tab.texts(css("#forecast, .change")) == []
+}
+
+test "a finger never hovers, so no taps leave a jack aimed at" {
+  set_time_limit(3m)
+  tab = open_touch_screen("/")
+  tab.set_frame_rate(2)
+
+  // These end where taps are refused: with two jacks at the top, and with the house level.
+  pumps = each("0 0 0 3 3 3", "2 5 1 4 2 5")
+  for jack in pumps.words() { tab.tap(css("#footing-{jack}")) }
+
+  var rng = random.new(1)
+  for _ in 0..12 {
+    jack = css("#{["jack", "footing"][rng.below(2)]}-{3 * rng.below(2)}")
+    (away, back) = [("Undo", "Redo"), ("Restart", "Undo")][rng.below(2)]
+    for target in [jack, Text(away), Text(back)] {
+      tab.tap(target)
+      wait(1s)
+      expect tab.count(css(".aimed, .change")) == 0
+    }
+  }
 }
 
 test "the scene keeps its size when a hint and a forecast fill a short window" {
