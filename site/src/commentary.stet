@@ -17,7 +17,8 @@ pub view Commentary() {
     </div>
     if game.forecast is some(forecast) {
       <p id="forecast" class.harm={forecast.does_harm()}>{forecast.forecast()}</p>
-    } else if game.aimed is some(jack) and not can_pump(game.attempt.house, jack) {
+    } else if (game.aimed else game.refused) is some(jack)
+        and not can_pump(game.attempt.house, jack) {
       <p id="forecast">"{game.shown.plan.name_of(jack)} won't go any higher."</p>
     }
   </div>

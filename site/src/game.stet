@@ -34,6 +34,9 @@ var playing: House? = none
 // The jack that the pointer or the keyboard's focus is on.
 pub var aimed: Jack? = none
 
+// A jack that just wouldn't go up. A finger never hovers, so this is how the page knows to say why.
+pub var refused: Jack? = none
+
 // The foreman's advice, which is dropped as soon as the house changes.
 pub var advice: Advice? = none
 
@@ -73,6 +76,7 @@ fn open(chosen: Job) {
   stop_playing()
   @attempt = Attempt(chosen)
   @aimed = none
+  @refused = none
   @advice = none
   @history.clear()
   for jack in @progress.pumps_for(chosen.id) { _ = pump_and_record(jack) }
@@ -85,6 +89,7 @@ fn catch_up() {
 
 // Everything that changes the attempt ends here.
 fn note_change() {
+  @refused = none
   @advice = none
   so_far = @attempt
   @saved.change(it => it.record(so_far))
@@ -94,13 +99,13 @@ pub fn aim(jack: Jack) { @aimed = jack }
 
 pub fn stop_aiming(jack: Jack) {
   if @aimed == jack { @aimed = none }
+  if @refused == jack { @refused = none }
 }
 
 pub fn pump(jack: Jack) {
   beats = pump_and_record(jack)
   if beats.is_empty() {
-    // This has the page say why, even to a finger, which never hovers.
-    @aimed = jack
+    @refused = jack
     return
   }
 
