@@ -1,4 +1,5 @@
 import random
+import ./job { Attempt }
 import ./street
 
 fn job_named(id: Str) -> Job { street.job_named(id) else panic("no such job") }
@@ -84,4 +85,40 @@ test "he never takes back a pump that could have been kept" {
       }
     }
   }
+}
+
+// Checks his advice here and after each further pump, up to par or a crack, and returns whether
+// three stars can still be had, at any height.
+fn expect_exact_advice(job: Job, attempt: Attempt, edit known: Map<(House, Int), Bool>) -> Bool {
+  if attempt.house.is_level() { return attempt.stars(job.par()) == 3 }
+  key = (copy attempt.house, Int(attempt.pumps.size))
+  if known.get(key) is some(can_win) { return can_win }
+
+  var winners = List<Jack>()
+  if attempt.pumps.size < job.par() and attempt.house.crack_count() == 0 {
+    for jack in 0..attempt.house.heights.size {
+      var next = copy attempt
+      if next.pump(jack).is_empty() { continue }
+      if expect_exact_advice(job, next, edit known) { winners.push(jack) }
+    }
+  }
+
+  match advise(job, attempt.pumps) else panic("the house isn't level") {
+    :pump(jack) => expect winners.has(jack)
+    :take_back(_) => expect winners.is_empty()
+  }
+
+  known[key] = not winners.is_empty()
+  not winners.is_empty()
+}
+
+// Crooked Manor, the twelfth, has too many positions. Plot 319 has a dead end that differs from a
+// way to win only in where the furniture is.
+const searched: List<Job> = street.jobs[..11].list() + [job_named("plot-319")]
+
+test "in every position, he names a pump that leads to three stars, unless there's none" {
+  set_time_limit(3m)
+  job = searched[each(0..searched.size)]
+  var known = Map<(House, Int), Bool>()
+  expect expect_exact_advice(job, job.replay([]), edit known)
 }
