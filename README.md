@@ -6,10 +6,10 @@ Click a jack, on the plan or under the house, to raise it a notch. Point at one 
 
 It's written in Stet, whose pages are experimental, and has been tried only in Chromium. These need Node 22.15 or later:
 
-    stet run --watch    # serves it at http://127.0.0.1:8080
-    stet test --scripts # some tests need Chromium
+    stet run --watch       # serves it at http://127.0.0.1:8080
+    stet test --scripts    # some tests need Chromium
     stet prove
-    stet release        # writes the site to site/dist
+    stet release           # writes the site to site/dist
 
 ## The rules
 
@@ -27,8 +27,8 @@ Decided here, where the brief is silent:
 - After a lift, walls crack, then furniture rolls, and then every overloaded footing sinks a notch. That repeats until nothing sinks. So a wall cracks if it's ever past its limit, even if its jack sinks straight back.
 - A crack doesn't end the game, and doesn't heal. A door is free just when its wall's two jacks are at the same height.
 - Every pump, Undo, Redo and Restart is saved at once, and each house keeps its own pumps and its best stars. A house that was leveled starts afresh when it's next opened.
-- What's saved outlasts a browser that's killed. Progress from versions before that was so is carried on, but those versions can't see what's been played since.
-- If a house is open in two tabs, each follows the other's moves, and loses its Redo when it does.
+- What's saved outlasts a browser that's killed. Earlier versions kept progress in another place. It's carried on from there, but they can't see what's been played since.
+- If a house is open in two tabs, each follows the other's moves. When it does, it loses its Redo, and can no longer undo a Restart. Once one tab levels the house, the other starts it afresh.
 - An address that names no house opens the first on the street that has no star, and is then changed to name it.
 - An address gives the same house in every version, since addresses are shared and pumps are saved under them. New or changed houses need new ids.
 
@@ -48,7 +48,7 @@ The house (plan.stet, house.stet and pump.stet):
 
 Playing it (outcome.stet, job.stet and progress.stet):
 
-- Forecasts, reports, replays, the hints and the check of par all get what that same pump gives. A pump counts as harmful just if it cracks a wall or sinks a footing. Putting that into words is only tested.
+- Working a pump out ahead of time, or replaying it, gives just what making it gives. A pump counts as harmful just if it cracks a wall or sinks a footing. That a forecast or a report is of the right pump, and says the right things about it, is only tested, and so are the hints.
 - An attempt is always what its own pumps lead to from its job's start, so replaying them gives it back exactly. That's a rule of its type, and so covers the attempt on the page and all that Undo brings back. Going back several pumps, as Restart does, keeps just the earlier ones.
 - Stars are given exactly as described above, for the job's par. That par is right is only tested.
 - Recording an attempt keeps its pumps exactly, or clears them if the house is level, and keeps the better of its old and new stars. It changes nothing about any other house. That the page records each move is only tested.
@@ -56,16 +56,17 @@ Playing it (outcome.stet, job.stet and progress.stet):
 ## What's checked as it runs
 
 - A plan's walls join only neighbors, and a house has one height for each jack, one corner for each piece and one crack or none for each wall.
-- Saved progress that can't be read is treated as none.
+- Saved progress that can't be read is set aside, and the player isn't told.
 
 ## What's only tested
 
 - That each house on the street, and each made-up one that's tried, has a whole grid with no wall twice, has its furniture in real rooms, and starts whole and at rest.
 - That par on the twelve houses can be reached and can't be beaten without a crack. A test tries every sequence of pumps.
-- That a made-up house can be leveled in par. That's tried on generated seeds, and its par might be beaten.
+- That a made-up house can be leveled in par. That's tried on generated seeds. Nothing rules out beating its par, though a search by hand found no way to in plots 1 to 9999, or in the days of 2027 to 2036.
+- That the address always names the house on the page, which another `tested claim` checks.
 - That addresses keep their houses. addresses.tests records the twelve, a hundred plots, a hundred days and the extremes of each, and checks three of them on the page.
-- That following the hints earns three stars, on the street and in made-up houses, and on five houses that they take back no more than they must. The foreman may miss a way that leaves the house lower than his own would, and then suggests taking pumps back.
-- That the page saves each move and reads it back, passing over saved pumps that don't fit. After every event in a page test, a `tested claim` in game.stet checks that the attempt is what's saved, and saving.tests compares long sessions with plain lists of pumps. If two tabs save within a few milliseconds, the browser may still lose one move.
+- That following the hints earns three stars, on the street and in made-up houses. In twelve houses, a full search checks that the foreman names a good pump whenever there is one, and in five that he takes back no more than he must. He could miss a way that leaves the house lower than his own would, but none of the street's houses, or of those plots and days, has one within par.
+- That the page saves each move and reads it back, passing over saved pumps that don't fit. After every event in a page test, a `tested claim` in game.stet checks that the attempt is what's saved, and saving.tests compares long sessions with plain lists of pumps. test/killed-browser.mjs kills Chromium three seconds after a move. If two tabs save within a few milliseconds, the browser may still lose one move.
 - All else that the page shows and does: the plan, the cutaway, the forecasts, Undo and the keys. Tests play the sounds without an error, but nobody has listened to them.
 
 ## The code
