@@ -62,7 +62,7 @@ Playing it (outcome.stet, job.stet and progress.stet):
 
 - That each house on the street, and each made-up one that's tried, has a whole grid with no wall twice, has its furniture in real rooms, and starts whole and at rest.
 - That par on the twelve houses can be reached and can't be beaten without a crack. A test tries every sequence of pumps.
-- That a made-up house can be leveled in par. That's tried on generated seeds. Nothing rules out beating its par, though a search by hand found no way to in plots 1 to 9999, or in the days of 2027 to 2036.
+- That a made-up house can be leveled in par. That's tried on generated seeds. Nothing rules out beating its par, though a full search, run once, found no shorter way in plots 1 to 9999, or in the days of 2027 to 2036.
 - That the address always names the house on the page, which another `tested claim` checks.
 - That addresses keep their houses. addresses.tests records the twelve, a hundred plots, a hundred days and the extremes of each, and checks three of them on the page.
 - That following the hints earns three stars, on the street and in made-up houses. In twelve houses, a full search checks that the foreman names a good pump whenever there is one, and in five that he takes back no more than he must. He could miss a way that leaves the house lower than his own would, but none of the street's houses, or of those plots and days, has one within par.
