@@ -19,18 +19,30 @@ From SPEC.md:
 - A footing sinks only when its load exceeds its soil's marked strength.
 - A wall cracks only when neighboring jacks differ by more than its limit.
 
+On Quarry Road, and in the yards (`?house=yard-N`), a house comes with a cart of chocks and cribs, perhaps none, and there are four more moves:
+
+- A jack can be let down a notch, never below 0. Its footing stays put, so that isn't sinking, or harm.
+- A piece can be chocked, with a chock from the cart. A chocked piece never moves, and weighs on the jack under its corner.
+- A chock can be pulled, and goes back on the cart.
+- A footing can be cribbed, once, with a crib from the cart. Its marked strength goes up by 3 tonnes, and the crib stays in unless the move is taken back.
+- Chocks and cribs weigh nothing. Those in the house and those on the cart always add up to what the house came with.
+- Every move is followed by cracks, rolls and sinkings as a pump is, and counts as one toward par. A level house is finished, even with chocks in.
+- A move that can't be made says why, and changes nothing, not even Redo.
+- On Quarry Road, par is the fewest moves that level the house without a crack. A yard can always be leveled in par without a crack, by a way that uses a chock or a crib.
+- A hint may name any move, and comes within a second. Following the hints earns three stars.
+
 Decided here, where the brief is silent:
 
-- A jack only goes up, one notch at a time. Heights run from the bedrock at 0, where nothing can sink further, to 7.
+- On Crooked Lane, and in the days and the plots, a jack only goes up, one notch at a time. Heights run from the bedrock at 0, where nothing can sink further, to 7.
 - Each wall weighs 6 tonnes, shared by its two jacks. Each notch between them moves a tonne to the higher one, until that has it all. The building's weight is its walls and its furniture.
 - Furniture stays in its room, and weighs on the jack under its corner. If another corner is lower it rolls to the lowest, and among equals to the first one clockwise.
-- After a lift, walls crack, then furniture rolls, and then every overloaded footing sinks a notch. That repeats until nothing sinks. So a wall cracks if it's ever past its limit, even if its jack sinks straight back.
+- After a move, walls crack, then furniture rolls, and then every overloaded footing sinks a notch. That repeats until nothing sinks. So a wall cracks if it's ever past its limit, even if its jack sinks straight back.
 - A crack doesn't end the game, and doesn't heal. A door is free just when its wall's two jacks are at the same height.
-- Every pump, Undo, Redo and Restart is saved at once, and each house keeps its own pumps and its best stars. A house that was leveled starts afresh when it's next opened.
+- Every move, Undo, Redo and Restart is saved at once, and each house keeps its own moves and its best stars. A house that was leveled starts afresh when it's next opened.
 - What's saved outlasts a browser that's killed. Earlier versions kept progress in another place. It's carried on from there, but they can't see what's been played since.
 - If a house is open in two tabs, each follows the other's moves. When it does, it loses its Redo, and can no longer undo a Restart. Once one tab levels the house, the other starts it afresh.
-- An address that names no house opens the first on the street that has no star, and is then changed to name it.
-- An address gives the same house in every version, since addresses are shared and pumps are saved under them. New or changed houses need new ids.
+- An address that names no house opens the first that has no star, on Crooked Lane and then on Quarry Road, and is then changed to name it.
+- An address gives the same house in every version, since addresses are shared and moves are saved under them. New or changed houses need new ids.
 
 ## What's proved
 
