@@ -61,9 +61,9 @@ view Page() {
 
 view Tally() {
   <dl class="tally">
-    <div class.over={game.attempt.pumps.size > game.job.par()}>
+    <div class.over={game.attempt.moves.size > game.job.par()}>
       <dt>"Pumps"</dt>
-      <dd>{game.attempt.pumps.size}</dd>
+      <dd>{game.attempt.moves.size}</dd>
     </div>
     <div><dt>"Par"</dt><dd>{game.job.par()}</dd></div>
     <div class.over={game.shown.crack_count() > 0}>
@@ -85,7 +85,7 @@ view Tools() {
     <button disabled={not game.can_redo} on.click={game.redo()}>
       <Icon name={icons.redo_2}/>"Redo"
     </button>
-    <button disabled={game.attempt.pumps.is_empty()} on.click={game.start_over()}>
+    <button disabled={game.attempt.moves.is_empty()} on.click={game.start_over()}>
       <Icon name={icons.rotate_ccw}/>"Restart"
     </button>
     <button disabled={game.attempt.house.is_level()} on.click={game.ask_foreman()}>

@@ -3,8 +3,8 @@
 import icons { Icon }
 import ./game
 import ./house { House }
+import ./move { can_make }
 import ./plan { Furniture, Jack, Plan }
-import ./pump { can_pump }
 
 pub view Blueprint(house: House) {
   plan = house.plan
@@ -38,8 +38,8 @@ view JackButton(house: House, jack: Jack, load: Int) {
     style.--burden="{min(100, 100 * load / strength)}%"
     aria-label="Pump {name}"
     aria-description="Height {height}, carrying {load} tonnes on soil that bears {strength}"
-    aria-disabled={house.is_level() or not can_pump(house, jack)}
-    class.advised={game.advice == :pump(jack)}
+    aria-disabled={house.is_level() or not can_make(house, :pump(jack))}
+    class.advised={game.advice == :make(:pump(jack))}
     class.aimed={game.aimed == jack}
     on.click={
       // A tap leaves the focus here, and a forecast then would be mistaken for what just happened.

@@ -3,8 +3,9 @@
 import random { Rng }
 import ./house { Height, House }
 import ./job { Job, Paint }
+import ./move { as_pumps }
 import ./plan { Corner, Furniture, Jack, Piece, Plan, grid_walls, room_jacks }
-import ./pump { pumped }
+import ./settle { settled }
 
 const finish: Height = 4
 const drafts_per_house = 24
@@ -34,7 +35,7 @@ pub fn build(seed: Int, id: Str, title: Str, brief: Str) -> Job {
 
   chosen = hardest else panic("the first draft is always kept")
   paint = Paint.all[rng.below(Paint.all.size)]
-  Job { id, title, brief, paint, start: chosen.start, solution: chosen.solution }
+  Job { id, title, brief, paint, start: chosen.start, solution: as_pumps(chosen.solution) }
 }
 
 fn draft(edit rng: Rng, columns: Size, rows: Size) -> Draft {
@@ -52,7 +53,7 @@ fn draft(edit rng: Rng, columns: Size, rows: Size) -> Draft {
   walls = grid_walls(columns, rows, _ => unbreakable)
   sturdy = Plan { columns, strengths: heights.map(_ => unbreakable), walls, pieces }
   var rehearsal: List<House> = [House.new(sturdy, heights, corners)]
-  for step, jack in solution { rehearsal.push(pumped(rehearsal[step], jack)) }
+  for step, jack in solution { rehearsal.push(settled(rehearsal[step], :pump(jack))) }
 
   Draft { start: House.new(weakened(edit rng, sturdy, rehearsal), heights, corners), solution }
 }
@@ -101,13 +102,13 @@ fn novice_levels(edit rng: Rng, start: House) -> Bool {
       List.filled_by(house.heights.size, jack => jack).filter(jack => house.heights[jack] < finish)
     rng.shuffle(edit low)
     jack = low.first_where(it => is_harmless(house, it)) else return false
-    house = pumped(house, jack)
+    house = settled(house, :pump(jack))
   }
 
   true
 }
 
 fn is_harmless(house: House, jack: Jack) -> Bool {
-  after = pumped(house, jack)
+  after = settled(house, :pump(jack))
   after.crack_count() == 0 and after.heights.sum() > house.heights.sum()
 }

@@ -2,7 +2,7 @@
 import icons { Icon }
 import ./foreman { Advice }
 import ./game
-import ./pump { can_pump }
+import ./move { can_make }
 
 pub view Commentary() {
   <div class="commentary">
@@ -18,7 +18,7 @@ pub view Commentary() {
     if game.forecast is some(forecast) {
       <p id="forecast" class.harm={forecast.does_harm()}>{forecast.forecast()}</p>
     } else if (game.aimed else game.refused) is some(jack)
-        and not can_pump(game.attempt.house, jack) {
+        and not can_make(game.attempt.house, :pump(jack)) {
       <p id="forecast">"{game.shown.plan.name_of(jack)} won't go any higher."</p>
     }
   </div>
@@ -28,7 +28,7 @@ view Hint(advice: Advice) {
   <div id="hint" class="hint" on.mount={Window.scroll_into_view("hint")}>
     <Icon name={icons.hard_hat}/>
     match advice {
-      :pump(jack) => <span>"“I'd pump {game.shown.plan.name_of(jack)} next.”"</span>
+      :make(:pump(jack)) => <span>"“I'd pump {game.shown.plan.name_of(jack)} next.”"</span>
       :take_back(count) => {
         <span>"“I can't see three stars from here.”"</span>
         <button class="small" on.click={game.take_back_several(count)}>

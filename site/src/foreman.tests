@@ -1,5 +1,6 @@
 import random
 import ./job { Attempt }
+import ./move { as_pumps }
 import ./street
 
 fn job_named(id: Str) -> Job { street.job_named(id) else panic("no such job") }
@@ -7,25 +8,25 @@ fn job_named(id: Str) -> Job { street.job_named(id) else panic("no such job") }
 test "the foreman keeps a player's own good start, and takes back only the mistake" {
   // At the piano teacher's, C1 twice and then B1 twice shakes the piano onto B2.
   job = job_named("piano-teachers")
-  expect advise(job, [5, 2, 2]) == :pump(1)
+  expect advise(job, as_pumps([5, 2, 2])) == :make(:pump(1))
 
   // Raising B2 first leaves the piano nowhere to roll.
-  expect advise(job, [5, 2, 2, 4]) == :take_back(1)
-  expect advise(job, [5, 2, 2, 4, 5, 5]) == :take_back(3)
+  expect advise(job, as_pumps([5, 2, 2, 4])) == :take_back(1)
+  expect advise(job, as_pumps([5, 2, 2, 4, 5, 5])) == :take_back(3)
   expect advise(job, job.solution) is none
 }
 
 type House12 = Int where 0 <= it < 12
 
 fn expect_three_stars_by_hints(job: Job, choices: [u8]) {
-  var attempt = job.replay(choices.map(choice => Int(choice) % job.start.heights.size))
+  var attempt = job.replay(choices.map(choice => Move.pump(Int(choice) % job.start.heights.size)))
   if attempt.house.is_level() { return }
 
-  if advise(job, attempt.pumps) is some(:take_back(count)) { attempt = attempt.earlier(count) }
+  if advise(job, attempt.moves) is some(:take_back(count)) { attempt = attempt.earlier(count) }
 
-  while advise(job, attempt.pumps) is some(advice) {
-    :pump(jack) = advice else panic("he changed his mind")
-    expect not attempt.pump(jack).is_empty()
+  while advise(job, attempt.moves) is some(advice) {
+    :make(move) = advice else panic("he changed his mind")
+    expect not attempt.make(move).is_empty()
   }
 
   expect attempt.stars(job.par()) == 3
@@ -49,8 +50,8 @@ fn can_finish(start: House, allowed: Int, finish: Height) -> Bool {
     var next = Set<House>()
     for house in houses {
       for jack in 0..house.heights.size {
-        if not can_pump(house, jack) { continue }
-        after = pumped(house, jack)
+        if not can_make(house, :pump(jack)) { continue }
+        after = settled(house, :pump(jack))
         if after.crack_count() > 0 { continue }
         if not after.is_level() {
           next.add(after)
@@ -78,10 +79,10 @@ test "he never takes back a pump that could have been kept" {
   for _ in 0..30 {
     rng.shuffle(edit pumps)
     attempt = job.replay(pumps[..pumps.size - 1])
-    if advise(job, attempt.pumps) is some(:take_back(count)) {
+    if advise(job, attempt.moves) is some(:take_back(count)) {
       for fewer in 0..count {
         earlier = attempt.earlier(fewer)
-        expect not can_finish(earlier.house, job.par() - earlier.pumps.size, finish)
+        expect not can_finish(earlier.house, job.par() - earlier.moves.size, finish)
       }
     }
   }
@@ -91,20 +92,20 @@ test "he never takes back a pump that could have been kept" {
 // three stars can still be had, at any height.
 fn expect_exact_advice(job: Job, attempt: Attempt, edit known: Map<(House, Int), Bool>) -> Bool {
   if attempt.house.is_level() { return attempt.stars(job.par()) == 3 }
-  key = (copy attempt.house, Int(attempt.pumps.size))
+  key = (copy attempt.house, Int(attempt.moves.size))
   if known.get(key) is some(can_win) { return can_win }
 
-  var winners = List<Jack>()
-  if attempt.pumps.size < job.par() and attempt.house.crack_count() == 0 {
+  var winners = List<Move>()
+  if attempt.moves.size < job.par() and attempt.house.crack_count() == 0 {
     for jack in 0..attempt.house.heights.size {
       var next = copy attempt
-      if next.pump(jack).is_empty() { continue }
-      if expect_exact_advice(job, next, edit known) { winners.push(jack) }
+      if next.make(:pump(jack)).is_empty() { continue }
+      if expect_exact_advice(job, next, edit known) { winners.push(:pump(jack)) }
     }
   }
 
-  match advise(job, attempt.pumps) else panic("the house isn't level") {
-    :pump(jack) => expect winners.has(jack)
+  match advise(job, attempt.moves) else panic("the house isn't level") {
+    :make(move) => expect winners.has(move)
     :take_back(_) => expect winners.is_empty()
   }
 

@@ -5,10 +5,11 @@ import extra/undo
 import ./foreman { Advice, advise }
 import ./house { House }
 import ./job { Attempt, Job }
+import ./move { Move }
 import ./outcome { Outcome }
 import ./plan { Jack }
 import ./progress { Progress }
-import ./pump { Beat, Event }
+import ./settle { Beat, Event }
 import ./sound
 import ./street
 
@@ -28,7 +29,7 @@ var history = undo.History<Attempt>.new()
 // Page tests check this after every event, so it covers controls that are added later.
 tested claim @progress.has_saved(@attempt)
 
-// A pump counts at once, but what it sets off is shown a beat at a time. This is the current beat.
+// A move counts at once, but what it sets off is shown a beat at a time. This is the current beat.
 var playing: House? = none
 
 // The jack that the pointer or the keyboard's focus is on.
@@ -41,15 +42,15 @@ pub var refused: Jack? = none
 pub var advice: Advice? = none
 
 pub live shown = @playing else @attempt.house
-pub live depths = @job.depths(@attempt.pumps, @shown)
+pub live depths = @job.depths(@attempt.moves, @shown)
 pub live can_undo = @history.can_undo()
 pub live can_redo = @history.can_redo()
 pub live is_level = @playing is none and @attempt.house.is_level()
-pub live latest = @job.last_outcome(@attempt.pumps)
+pub live latest = @job.last_outcome(@attempt.moves)
 
-// There's no forecast while a pump is playing out, since it wouldn't fit the numbers on the plan.
+// There's no forecast while a move is playing out, since it wouldn't fit the numbers on the plan.
 pub live forecast: Outcome? = if @playing is none and not @is_level and @aimed is some(jack) {
-  Outcome.of(@attempt.house, jack)
+  Outcome.of(@attempt.house, :pump(jack))
 } else {
   none
 }
@@ -71,7 +72,7 @@ fn first_unsolved() -> Job {
   street.jobs.first_where(it => @progress.stars_for(it.id) == 0) else street.jobs[0]
 }
 
-// Takes a job up where it was left, with its pumps there to undo.
+// Takes a job up where it was left, with its moves there to undo.
 fn open(chosen: Job) {
   stop_playing()
   @attempt = Attempt(chosen)
@@ -79,7 +80,7 @@ fn open(chosen: Job) {
   @refused = none
   @advice = none
   @history.clear()
-  for jack in @progress.pumps_for(chosen.id) { _ = pump_and_record(jack) }
+  for move in @progress.moves_for(chosen.id) { _ = make_and_record(move) }
 }
 
 // If another tab has played this house, the next move here would otherwise save over its work.
@@ -103,7 +104,7 @@ pub fn stop_aiming(jack: Jack) {
 }
 
 pub fn pump(jack: Jack) {
-  beats = pump_and_record(jack)
+  beats = make_and_record(:pump(jack))
   if beats.is_empty() {
     @refused = jack
     return
@@ -113,9 +114,9 @@ pub fn pump(jack: Jack) {
   play(beats)
 }
 
-fn pump_and_record(jack: Jack) -> List<Beat> {
+fn make_and_record(move: Move) -> List<Beat> {
   before = @attempt
-  beats = @attempt.pump(jack)
+  beats = @attempt.make(move)
   if not beats.is_empty() { @history.record(before) }
   beats
 }
@@ -166,6 +167,6 @@ pub fn take_back_several(count: Size) {
   jump()
 }
 
-pub fn start_over() { take_back_several(@attempt.pumps.size) }
+pub fn start_over() { take_back_several(@attempt.moves.size) }
 
-pub fn ask_foreman() { @advice = advise(@job, @attempt.pumps) }
+pub fn ask_foreman() { @advice = advise(@job, @attempt.moves) }

@@ -52,5 +52,5 @@ pub fn expect_sound(job: Job) {
   }
 
   solved = job.replay(job.solution)
-  expect solved.pumps == job.solution and solved.stars(job.par()) == 3
+  expect solved.moves == job.solution and solved.stars(job.par()) == 3
 }

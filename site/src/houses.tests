@@ -1,6 +1,6 @@
-import test_tabs { BrowserTab, css, open_blank_tab, open_tab }
+import test_tabs { BrowserTab, css, open_blank_tab, open_tab, wait }
 import time
-import ./player { heights, open_muted, pump, tally }
+import ./player { heights, make, open_muted, pump, tally }
 import ./street
 
 with test_tabs
@@ -17,7 +17,8 @@ test "every house can be played to three stars, each leading to the next" {
   tab.set_frame_rate(5)
   for job in street.jobs {
     expect title(tab) == job.title
-    pump(tab, job.solution.map(jack => job.start.plan.name_of(jack)).join(" "))
+    for move in job.solution { make(tab, move) }
+    wait(4s)
     expect stars_shown(tab) == "3 of 3 stars" and tab.count(css(".door.stuck")) == 0
     tab.click(if job.id == "crooked-manor" { "Choose another house" } else { "Next house" })
   }

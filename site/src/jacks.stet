@@ -19,7 +19,7 @@ view JackOnSoil(pose: Pose, jack: Jack, load: Int) {
   post_top = pose.floor_above(jack).y - ground.y
   ram_top = 10.0 - jack_height - pose.heights[jack] * notch
   sunk = min(pose.depths[jack] * 10.0, deepest_drawn)
-  strokes = game.attempt.pumps.count(pumped => pumped == jack)
+  strokes = game.attempt.moves.count(move => move.rise_at(jack) != 0)
 
   <g
     id="footing-{jack}"
@@ -27,7 +27,7 @@ view JackOnSoil(pose: Pose, jack: Jack, load: Int) {
     class.overloaded={load > plan.strengths[jack]}
     transform="translate({ground.pair()})"
     role="presentation"
-    class.advised={game.advice == :pump(jack)}
+    class.advised={game.advice == :make(:pump(jack))}
     class.aimed={game.aimed == jack}
     on.click={game.pump(jack)}
     on.pointerenter={game.aim(jack)}

@@ -1,8 +1,8 @@
 // A job is a house to straighten, and an attempt is how far the player has got with it.
 import ./house { House }
+import ./move { Move, can_make }
 import ./outcome { Outcome }
-import ./plan { Jack }
-import ./pump { Beat, can_pump, pump }
+import ./settle { Beat, play_out }
 
 pub type Paint = sage | rose | sky | butter | lilac
 
@@ -12,114 +12,112 @@ pub data Job {
   brief: Text,
   paint: Paint,
   start: House,
-  // Pumps that level the house without a crack. Their number is the job's par.
-  solution: List<Jack>,
+  // Moves that level the house without a crack. Their number is the job's par.
+  solution: List<Move>,
 }
 
 pub fn Job.par(self) -> Size { @solution.size }
 
 // Other files can't build an Attempt or write its fields, so this holds on the page too, and in all
-// that Undo brings back. That's why it's enough to save the pumps.
+// that Undo brings back. That's why it's enough to save the moves.
 pub type Attempt {
   pub readonly job: Frozen<Job>,
   pub readonly house: House,
-  pub readonly pumps: List<Jack>,
+  pub readonly moves: List<Move>,
 }
-  claim identical(played(@job.start, @pumps), some(@house))
+  claim identical(played(@job.start, @moves), some(@house))
 
-// The house that these pumps lead to, or none unless every one of them can be made.
-pub spec fn played(start: House, pumps: [Jack]) -> House? {
-  last = pumps.last() else return start
-  after_pump(try played(start, pumps[..pumps.size - 1]), last)
+// The house that these moves lead to, or none unless every one of them can be made.
+pub spec fn played(start: House, moves: [Move]) -> House? {
+  last = moves.last() else return start
+  after_move(try played(start, moves[..moves.size - 1]), last)
 }
 
-spec fn after_pump(house: House, jack: Jack) -> House? {
-  if house.is_level() or not can_pump(house, jack) { return none }
-  Outcome.of(house, jack).map(outcome => outcome.after())
+spec fn after_move(house: House, move: Move) -> House? {
+  if house.is_level() or not can_make(house, move) { return none }
+  Outcome.of(house, move).map(outcome => outcome.after())
 }
 
 pub fn Attempt.new(job: Job) -> Attempt {
-  claim identical(result.job, Frozen.of(job)) and result.pumps.is_empty()
+  claim identical(result.job, Frozen.of(job)) and result.moves.is_empty()
 
-  Attempt { job: Frozen.of(job), house: job.start, pumps: [] }
+  Attempt { job: Frozen.of(job), house: job.start, moves: [] }
 }
 
-// Returns all that happened, which is nothing if the jack can't go up or the house is level
+// Returns all that happened, which is nothing if the move can't be made or the house is level
 // already.
-pub fn Attempt.pump(edit self, jack: Jack) -> ignorable List<Beat> {
-  claim result.is_empty() == (not can_pump(old @house, jack) or (old @house).is_level())
+pub fn Attempt.make(edit self, move: Move) -> ignorable List<Beat> {
+  claim result.is_empty() == (not can_make(old @house, move) or (old @house).is_level())
   claim if result.is_empty() {
     identical(self, old self)
   } else {
-    @pumps == old @pumps + [jack] and identical(@house, result[result.size - 1].house)
+    @moves == old @moves + [move] and identical(@house, result[result.size - 1].house)
   }
 
-  claim result.is_empty() or identical(result, pump(old @house, jack))
+  claim result.is_empty() or identical(result, play_out(old @house, move))
   claim identical(@job, old @job)
 
-  if not can_pump(@house, jack) or @house.is_level() { return [] }
-  beats = pump(@house, jack)
+  if not can_make(@house, move) or @house.is_level() { return [] }
+  beats = play_out(@house, move)
   @house = beats[beats.size - 1].house
-  @pumps.push(jack)
+  @moves.push(move)
   beats
 }
 
-// The attempt that these pumps lead to. Any that can't be made are passed over.
-pub fn Job.replay(self, pumps: [Jack]) -> Attempt {
+// The attempt that these moves lead to. Any that can't be made are passed over.
+pub fn Job.replay(self, moves: [Move]) -> Attempt {
   claim identical(result.job, Frozen.of(self))
-  claim if played(@start, pumps) is some(house) {
-    result.pumps == pumps and identical(result.house, house)
+  claim if played(@start, moves) is some(house) {
+    result.moves == moves and identical(result.house, house)
   }
 
   var attempt = Attempt(self)
-  for at, jack in pumps {
-    invariant played(@start, pumps[..at]) is none or attempt.pumps == pumps[..at]
+  for at, move in moves {
+    invariant played(@start, moves[..at]) is none or attempt.moves == moves[..at]
 
-    attempt.pump(jack)
+    attempt.make(move)
   }
 
   attempt
 }
 
-pub proof fn an_attempt_is_the_replay_of_its_pumps(attempt: Attempt) {
-  claim identical(attempt.job.replay(attempt.pumps), attempt)
+pub proof fn an_attempt_is_the_replay_of_its_moves(attempt: Attempt) {
+  claim identical(attempt.job.replay(attempt.moves), attempt)
 }
 
-// The attempt as it was, `count` pumps ago.
+// The attempt as it was, `count` moves ago.
 pub fn Attempt.earlier(self, count: Size) -> Attempt {
-  require count <= @pumps.size
-  claim identical(result.job, @job) and result.pumps == @pumps[..@pumps.size - count]
+  require count <= @moves.size
+  claim identical(result.job, @job) and result.moves == @moves[..@moves.size - count]
 
-  proof first_pumps_can_be_made(@job.start, @pumps, @pumps.size - count)
-  @job.replay(@pumps[..@pumps.size - count])
+  proof first_moves_can_be_made(@job.start, @moves, @moves.size - count)
+  @job.replay(@moves[..@moves.size - count])
 }
 
-proof fn first_pumps_can_be_made(start: House, pumps: [Jack], count: Int) {
-  require played(start, pumps) is not none and 0 <= count <= pumps.size
-  claim played(start, pumps[..count]) is not none
+proof fn first_moves_can_be_made(start: House, moves: [Move], count: Int) {
+  require played(start, moves) is not none and 0 <= count <= moves.size
+  claim played(start, moves[..count]) is not none
 
-  if count < pumps.size {
-    first_pumps_can_be_made(start, pumps[..pumps.size - 1], count)
+  if count < moves.size {
+    first_moves_can_be_made(start, moves[..moves.size - 1], count)
   }
 }
 
-// What came of the last of these pumps.
-pub fn Job.last_outcome(self, pumps: [Jack]) -> Outcome? {
-  claim if not pumps.is_empty() and played(@start, pumps) is some(house) {
+// What came of the last of these moves.
+pub fn Job.last_outcome(self, moves: [Move]) -> Outcome? {
+  claim if not moves.is_empty() and played(@start, moves) is some(house) {
     result is some(outcome) and identical(outcome.after(), house)
   }
 
-  last = try pumps.last()
-  Outcome.of(@replay(pumps[..pumps.size - 1]).house, last)
+  last = try moves.last()
+  Outcome.of(@replay(moves[..moves.size - 1]).house, last)
 }
 
-// How far each footing has sunk, if these pumps have led to this house.
-pub fn Job.depths(self, pumps: [Jack], house: House) -> List<Int> {
-  var depths =
-    List.filled_by(house.heights.size, jack => @start.heights[jack] - house.heights[jack])
-  for jack in pumps { depths[jack] += 1 }
-
-  depths
+// How far each footing has sunk, if these moves have led to this house.
+pub fn Job.depths(self, moves: [Move], house: House) -> List<Int> {
+  List.filled_by(house.heights.size, jack => {
+    @start.heights[jack] + moves.sum(move => move.rise_at(jack)) - house.heights[jack]
+  })
 }
 
 pub type Stars = Int where 0 <= it <= 3
@@ -128,9 +126,9 @@ pub type Stars = Int where 0 <= it <= 3
 pub fn Attempt.stars(self, par: Size) -> Stars {
   claim (result >= 1) == @house.is_level()
   claim (result >= 2) == (@house.is_level() and not @house.cracks.has(true))
-  claim (result == 3) == (result >= 2 and @pumps.size <= par)
+  claim (result == 3) == (result >= 2 and @moves.size <= par)
 
   if not @house.is_level() { return 0 }
   if @house.crack_count() > 0 { return 1 }
-  if @pumps.size > par { 2 } else { 3 }
+  if @moves.size > par { 2 } else { 3 }
 }

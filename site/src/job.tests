@@ -1,4 +1,5 @@
 import ./helpers { cottage }
+import ./move { as_pumps }
 
 // C1 is two notches low and C2 is one, so three pumps level it.
 const job = Job {
@@ -7,25 +8,25 @@ const job = Job {
   brief: "",
   paint: :sage,
   start: cottage([3, 3, 1, 3, 3, 2]),
-  solution: [2, 2, 5],
+  solution: as_pumps([2, 2, 5]),
 }
 
 test "stars are for a level house, whole plaster and par, in that order" {
-  expect job.replay([2, 2]).stars(3) == 0
-  expect job.replay([2, 2, 5]).stars(3) == 3
-  expect job.replay([2, 2, 5]).stars(2) == 2
+  expect job.replay(as_pumps([2, 2])).stars(3) == 0
+  expect job.replay(as_pumps([2, 2, 5])).stars(3) == 3
+  expect job.replay(as_pumps([2, 2, 5])).stars(2) == 2
 
   // Raising B1 first leaves C1 three notches below it.
-  cracked = job.replay([1, 2, 2, 2, 0, 3, 4, 5, 5])
+  cracked = job.replay(as_pumps([1, 2, 2, 2, 0, 3, 4, 5, 5]))
   expect cracked.house.is_level() and cracked.stars(9) == 1
 }
 
 test "a level house takes no more pumps, and a jack that isn't there takes none" {
-  expect job.replay([2, 99, 2, 5, 0]).pumps == [2, 2, 5]
+  expect job.replay(as_pumps([2, 99, 2, 5, 0])).moves == as_pumps([2, 2, 5])
 }
 
 test "a footing's depth is the notches that it has lost" {
   soft = Job { ..job, start: cottage([3, 3, 3, 3, 3, 2], strengths: [30, 30, 7, 30, 30, 30]) }
-  attempt = soft.replay([2, 2, 0])
-  expect soft.depths(attempt.pumps, attempt.house) == [0, 0, 2, 0, 0, 0]
+  attempt = soft.replay(as_pumps([2, 2, 0]))
+  expect soft.depths(attempt.moves, attempt.house) == [0, 0, 2, 0, 0, 0]
 }

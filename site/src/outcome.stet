@@ -1,33 +1,32 @@
-// All that comes of one pump, to report after it or to forecast before it.
+// All that comes of one move, to report after it or to forecast before it.
 import ./house { House }
+import ./move { Move, can_make }
 import ./plan { Jack }
-import ./pump { Beat, can_pump, harm_is_named, pump, pumped }
+import ./settle { Beat, harm_is_named, play_out, settled }
 
-pub type Outcome { before: House, jack: Jack, beats: List<Beat> }
-  // A forecast or a report is never of anything but the real pump.
-  claim can_pump(@before, @jack)
-    and pump(@before, @jack) returns _
-    and identical(@beats, pump(@before, @jack))
+pub type Outcome { before: House, move: Move, beats: List<Beat> }
+  // A forecast or a report is never of anything but the real move.
+  claim can_make(@before, @move)
+    and play_out(@before, @move) returns _
+    and identical(@beats, play_out(@before, @move))
 
-pub fn Outcome.of(before: House, jack: Jack) -> Outcome? {
-  claim (result is none) == not can_pump(before, jack)
-  claim if result is some(outcome) { identical(outcome.before, before) and outcome.jack == jack }
+pub fn Outcome.of(before: House, move: Move) -> Outcome? {
+  claim (result is none) == not can_make(before, move)
+  claim if result is some(outcome) { identical(outcome.before, before) and outcome.move == move }
 
-  if not can_pump(before, jack) { return none }
-  Outcome { before, jack, beats: pump(before, jack) }
+  if not can_make(before, move) { return none }
+  Outcome { before, move, beats: play_out(before, move) }
 }
 
 pub fn Outcome.after(self) -> read House {
-  claim identical(result, pumped(@before, @jack))
+  claim identical(result, settled(@before, @move))
 
   @beats[@beats.size - 1].house
 }
 
 pub fn Outcome.notches_sunk(self, jack: Jack) -> Int {
   claim result
-    == @before.heights[jack]
-      + (if jack == @jack { 1 } else { 0 })
-      - pumped(@before, @jack).heights[jack]
+    == @before.heights[jack] + @move.rise_at(jack) - settled(@before, @move).heights[jack]
 
   @beats[0].house.heights[jack] - @after().heights[jack]
 }
@@ -37,7 +36,7 @@ pub fn Outcome.cracks_wall(self, wall: Size) -> Bool {
 }
 
 pub fn Outcome.does_harm(self) -> Bool {
-  // A pump is shown as harmful just if it cracks a wall or sinks a footing.
+  // A move is shown as harmful just if it cracks a wall or sinks a footing.
   spec last = @beats[@beats.size - 1].house
   claim result == (last.cracks != @before.cracks or last.heights != @beats[0].house.heights)
 
@@ -46,7 +45,8 @@ pub fn Outcome.does_harm(self) -> Bool {
 }
 
 pub fn Outcome.report(self) -> Text {
-  var clauses = ["{@before.plan.name_of(@jack)} goes up a notch"] + @mishaps()
+  :pump(jack) = @move
+  var clauses = ["{@before.plan.name_of(jack)} goes up a notch"] + @mishaps()
   freed = @before.plan.walls.count(
     wall => @before.plan.has_door(wall) and @after().is_square(wall) and not @before.is_square(wall)
   )
@@ -56,9 +56,10 @@ pub fn Outcome.report(self) -> Text {
 }
 
 pub fn Outcome.forecast(self) -> Text {
+  :pump(jack) = @move
   mishaps = @mishaps()
   result = if mishaps.is_empty() { "nothing rolls, sinks or cracks" } else { listed(mishaps) }
-  "If {@before.plan.name_of(@jack)} goes up, {result}."
+  "If {@before.plan.name_of(jack)} goes up, {result}."
 }
 
 // A clause for each roll, crack and sinking, in the order that they happen.

@@ -1,6 +1,8 @@
 import ./helpers { cottage }
 
-fn outcome(house: House, jack: Jack) -> Outcome { Outcome.of(house, jack) else panic("can't pump") }
+fn outcome(house: House, jack: Jack) -> Outcome {
+  Outcome.of(house, :pump(jack)) else panic("can't pump")
+}
 
 test "a quiet pump says so, and counts the doors that it frees" {
   quiet = outcome(cottage([3, 2, 3, 3, 3, 3], piano_corner: 1), 1)

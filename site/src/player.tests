@@ -1,5 +1,6 @@
 // What page tests do and read, over and over.
 import test_tabs { BrowserTab, css, open_blank_tab, open_tab, wait }
+import ./move { Move }
 
 // The simulated browser has no sound, so a test that makes any has to move to Chromium, which is
 // far slower. Most tests start here for that reason.
@@ -21,6 +22,13 @@ pub fn open_touch_screen(address: Str) -> BrowserTab {
 pub fn pump(tab: BrowserTab, names: Str) {
   for name in names.words() { tab.click("Pump {name}") }
   wait(4s)
+}
+
+// Makes a move on the plan, without waiting.
+pub fn make(tab: BrowserTab, move: Move) {
+  match move {
+    :pump(jack) => tab.click(css("#jack-{jack}"))
+  }
 }
 
 pub fn heights(tab: BrowserTab) -> Text { tab.texts(css(".jack .height")).join(" ") }

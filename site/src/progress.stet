@@ -1,6 +1,7 @@
 // What the browser remembers from one visit to the next.
 import json { Json }
 import ./job { Attempt, Stars }
+import ./move { Move, as_pumps }
 import ./plan { Jack }
 
 // Both maps are keyed by a job's id.
@@ -18,17 +19,17 @@ pub fn Progress.stars_for(self, id: Str) -> Stars {
   @stars.get(id) else 0
 }
 
-// The pumps to make again when a house is opened.
-pub fn Progress.pumps_for(self, id: Str) -> List<Jack> {
-  claim if @unfinished.has(id) { result == @unfinished[id] } else { result.is_empty() }
+// The moves to make again when a house is opened.
+pub fn Progress.moves_for(self, id: Str) -> List<Move> {
+  claim if @unfinished.has(id) { result == as_pumps(@unfinished[id]) } else { result.is_empty() }
 
-  @unfinished.get(id) else []
+  as_pumps(@unfinished.get(id) else [])
 }
 
-// Whether this attempt is what's saved for its house. A level one is saved as no pumps at all.
+// Whether this attempt is what's saved for its house. A level one is saved as no moves at all.
 pub fn Progress.has_saved(self, attempt: Attempt) -> Bool {
-  saved = attempt.job.replay(@pumps_for(attempt.job.id)).pumps
-  saved == attempt.pumps or (saved.is_empty() and attempt.house.is_level())
+  saved = attempt.job.replay(@moves_for(attempt.job.id)).moves
+  saved == attempt.moves or (saved.is_empty() and attempt.house.is_level())
 }
 
 pub fn Progress.record(edit self, attempt: Attempt) {
@@ -38,10 +39,10 @@ pub fn Progress.record(edit self, attempt: Attempt) {
     == max((old self).stars_for(attempt.job.id), attempt.stars(attempt.job.par()))
 
   // Unfinished work is kept exactly, and a house that was leveled starts afresh.
-  claim @pumps_for(attempt.job.id) == if attempt.house.is_level() { [] } else { attempt.pumps }
+  claim @moves_for(attempt.job.id) == if attempt.house.is_level() { [] } else { attempt.moves }
   claim @has_saved(attempt)
 
-  // Playing one house never touches another's stars or pumps.
+  // Playing one house never touches another's stars or moves.
   claim every other: Text {
     if other != attempt.job.id {
       @stars.get(other) == (old @stars).get(other)
@@ -52,9 +53,9 @@ pub fn Progress.record(edit self, attempt: Attempt) {
   job = attempt.job
   earned = attempt.stars(job.par())
   if earned > @stars_for(job.id) { @stars[job.id] = earned }
-  if earned > 0 or attempt.pumps.is_empty() {
+  if earned > 0 or attempt.moves.is_empty() {
     _ = @unfinished.swap_remove(job.id)
   } else {
-    @unfinished[job.id] = attempt.pumps
+    @unfinished[job.id] = attempt.moves.filter_map(move => move.pumped_jack())
   }
 }

@@ -3,8 +3,8 @@ import json
 import random
 import test_tabs { BrowserTab, css, open_blank_tab, wait }
 import ./job { Attempt, Job }
-import ./plan { Jack }
-import ./player { heights, open_muted, pump }
+import ./move { Move }
+import ./player { heights, make, open_muted, pump }
 import ./progress { Progress }
 import ./street
 
@@ -127,16 +127,16 @@ test "until its first save, a tab follows one that's still running an earlier ve
 // A player's session, as plain lists of pumps. Each house's list stands for what's saved.
 data Model {
   jobs: List<Job>,
-  pumps: List<List<Jack>> = [[], []],
+  pumps: List<List<Move>> = [[], []],
   stars: List<Int> = [0, 0],
   at: Int = 0,
-  undoable: List<List<Jack>> = [],
-  redoable: List<List<Jack>> = [],
+  undoable: List<List<Move>> = [],
+  redoable: List<List<Move>> = [],
 }
 
 fn Model.attempt(self) -> Attempt { @jobs[@at].replay(@pumps[@at]) }
 
-fn Model.change_to(edit self, take pumps: List<Jack>) {
+fn Model.change_to(edit self, take pumps: List<Move>) {
   if pumps == @pumps[@at] { return }
   @undoable.push(replace(edit @pumps[@at], pumps))
   @redoable = []
@@ -154,15 +154,15 @@ fn expect_saved(tab: BrowserTab, model: Model) {
   saved = json.decode<Progress>(tab.stored(:unsent, "progress") else `{}`)
   for at, job in model.jobs {
     is_level = job.replay(model.pumps[at]).house.is_level()
-    expect saved.pumps_for(job.id) == if is_level { [] } else { model.pumps[at] }
+    expect saved.moves_for(job.id) == if is_level { [] } else { model.pumps[at] }
     expect saved.stars_for(job.id) == model.stars[at]
   }
 }
 
-type Move = pump | solve | undo | redo | restart | pause | reload | change_house
+type Step = pump | solve | undo | redo | restart | pause | reload | change_house
 
 // Pumps, Undo and Redo are the likeliest, so that the history gets deep.
-const likely_moves: List<Move> = Move.all + [:pump, :pump, :pump, :undo, :undo, :undo, :redo]
+const likely_steps: List<Step> = Step.all + [:pump, :pump, :pump, :undo, :undo, :undo, :redo]
 
 test "after any moves, the page and what it has saved agree with plain lists of pumps" {
   set_time_limit(2m)
@@ -173,17 +173,17 @@ test "after any moves, the page and what it has saved agree with plain lists of 
   tab.set_frame_rate(2)
   for _ in 0..60 {
     (job, pumps) = (copy model.jobs[model.at], copy model.pumps[model.at])
-    match likely_moves[rng.below(likely_moves.size)] {
+    match likely_steps[rng.below(likely_steps.size)] {
       :pump => {
         jack = rng.below(job.start.heights.size)
         tab.click(css("#footing-{jack}"))
-        model.change_to(job.replay(pumps + [jack]).pumps)
+        model.change_to(job.replay(pumps + [Move.pump(jack)]).moves)
       }
       :solve => {
         tab.press("r")
         model.change_to([])
-        for step, jack in job.solution {
-          tab.click(css("#footing-{jack}"))
+        for step, move in job.solution {
+          make(tab, move)
           model.change_to(job.solution[..step + 1])
         }
       }

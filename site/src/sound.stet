@@ -1,7 +1,7 @@
 // The noises of the building site, each made from a few sliding tones.
 import browser
 import storage
-import ./pump { Event }
+import ./settle { Event }
 
 live muted = storage.slot("muted", false)
 pub live is_muted = @muted.value

@@ -1,6 +1,7 @@
 import ./helpers { expect_sound }
 import ./house { House }
-import ./pump { can_pump, pumped }
+import ./move { can_make }
+import ./settle { settled }
 
 test "every house starts crooked, whole and at rest, and its solution earns three stars" {
   for job in jobs { expect_sound(job) }
@@ -16,8 +17,8 @@ fn fewest_pumps(start: House) -> Int {
     var next = List<House>()
     for house in frontier {
       for jack in 0..house.heights.size {
-        if not can_pump(house, jack) { continue }
-        after = pumped(house, jack)
+        if not can_make(house, :pump(jack)) { continue }
+        after = settled(house, :pump(jack))
         if after.crack_count() > 0 or seen.has((after.heights, after.corners)) { continue }
         seen.add((after.heights, after.corners))
         next.push(after)

@@ -1,6 +1,7 @@
 // A job in a form that's easy to write by hand.
 import ./house { Height, House }
 import ./job { Job, Paint }
+import ./move { Move }
 import ./plan { Corner, Furniture, Jack, Piece, Plan, grid_walls, jack_name, room_jacks }
 
 // The numbers come in rows, as on the plan.
@@ -31,7 +32,7 @@ pub fn Survey.job(self) -> Job {
   walls = grid_walls(columns, @heights.size, index => limits[index])
   plan = Plan { columns, strengths: @strengths.flat_map(row => row), walls, pieces }
   start = House.new(plan, @heights.flat_map(row => row), corners)
-  solution = @solution.words().list().map(name => @jack_named(name))
+  solution = @solution.words().list().map(name => Move.pump(@jack_named(name)))
   Job { id: @id, title: @title, brief: @brief, paint: @paint, start, solution }
 }
 

@@ -5,7 +5,7 @@ import ./stars { StarRow }
 import ./street
 
 pub view Verdict(on.browse) {
-  (pumps, par) = (game.attempt.pumps.size, game.job.par())
+  (pumps, par) = (game.attempt.moves.size, game.job.par())
   stars = game.attempt.stars(par)
   cracks = game.attempt.house.crack_count()
   next = street.job_after(game.job.id)

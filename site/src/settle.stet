@@ -1,25 +1,20 @@
-// What one stroke of a jack sets off: walls crack, furniture rolls and footings sink, until the
-// house comes to rest.
-import ./house { House, bedrock, is_lift, load_on, top_notch }
-import ./plan { Corner, Jack, Wall }
+// What one move sets off: walls crack, furniture rolls and footings sink, until the house comes to
+// rest.
+import ./house { House, bedrock, load_on }
+import ./move { Move, begin, can_make, is_begun }
+import ./plan { Corner, Wall }
 
 pub type Event = lift | crack | roll | sink
 
 // One thing that happened, and the house as that left it.
 pub data Beat { event: Event, house: House }
 
-pub fn can_pump(house: House, jack: Jack) -> Bool {
-  claim result == (house.heights.get(jack) is some(0..=6))
-
-  jack < house.heights.size and house.heights[jack] < top_notch
-}
-
-// Raises a jack by a notch, and returns all that happens, in order. The last beat is at rest.
-pub fn pump(before: House, jack: Jack) -> List<Beat> {
-  require can_pump(before, jack)
+// Makes a move, and returns all that happens, in order. The last beat is at rest.
+pub fn play_out(before: House, move: Move) -> List<Beat> {
+  require can_make(before, move)
   claim terminates
   claim never panics
-  claim result.size > 0 and is_lift(before, jack, result[0].house)
+  claim result.size > 0 and is_begun(before, move, result[0].house)
   claim is_lawful_run(result)
   claim result[0].event == :lift and is_in_order(result)
   claim is_at_rest(result[result.size - 1].house)
@@ -31,8 +26,7 @@ pub fn pump(before: House, jack: Jack) -> List<Beat> {
       == (before.cracks[index] or any beat in result { is_strained(beat.house, wall) })
   }
 
-  var house = copy before
-  house.heights[jack] += 1
+  var house = begin(before, move)
   var beats: List<Beat> = [Beat { event: :lift, house }]
 
   // Furniture rolls before the ground gives way, so a lift that tips a piano off a footing spares
@@ -40,7 +34,7 @@ pub fn pump(before: House, jack: Jack) -> List<Beat> {
   loop {
     decreases house.heights.sum()
     invariant beats.size > 0 and identical(beats[beats.size - 1].house, house)
-    invariant is_lift(before, jack, beats[0].house) and is_lawful_run(beats)
+    invariant is_begun(before, move, beats[0].house) and is_lawful_run(beats)
     invariant beats[0].event == :lift and is_in_order(beats)
     invariant every beat in beats { identical(beat.house.plan, before.plan) }
     invariant every index, wall in before.plan.walls {
@@ -58,14 +52,14 @@ pub fn pump(before: House, jack: Jack) -> List<Beat> {
   }
 }
 
-// The house once it has come to rest after a pump.
-pub fn pumped(before: House, jack: Jack) -> House {
-  require can_pump(before, jack)
+// The house once it has come to rest after a move.
+pub fn settled(before: House, move: Move) -> House {
+  require can_make(before, move)
   claim terminates
   claim never panics
-  claim identical(result, pump(before, jack)[pump(before, jack).size - 1].house)
+  claim identical(result, play_out(before, move)[play_out(before, move).size - 1].house)
 
-  beats = pump(before, jack)
+  beats = play_out(before, move)
   beats[beats.size - 1].house
 }
 
@@ -129,7 +123,7 @@ fn lowest_corner(house: House, piece: Size) -> Corner {
   lowest
 }
 
-// The rest of this file states the rules that `pump` is proved to keep.
+// The rest of this file states the rules that `play_out` is proved to keep.
 
 spec fn is_lawful_run(beats: [Beat]) -> Bool {
   every i in 1..beats.size { is_lawful(beats[i - 1].house, beats[i].house) }

@@ -1,7 +1,12 @@
 import ./helpers { cottage }
 import ./house { Height }
+import ./plan { Jack }
 
-fn events(house: House, jack: Jack) -> List<Event> { pump(house, jack).map(beat => beat.event) }
+fn pumped(house: House, jack: Jack) -> House { settled(house, :pump(jack)) }
+
+fn events(house: House, jack: Jack) -> List<Event> {
+  play_out(house, :pump(jack)).map(beat => beat.event)
+}
 
 test "a wall at its limit holds, and one notch more cracks it" {
   at_limit = pumped(cottage([2, 2, 3, 2, 2, 2]), 2)
@@ -49,7 +54,9 @@ test "a footing stops at the bedrock, however much it carries" {
 
 test "a jack at the end of its travel can't be pumped, and nor can one that isn't there" {
   house = cottage([7, 6, 6, 6, 6, 6])
-  expect not can_pump(house, 0) and can_pump(house, 5) and not can_pump(house, 6)
+  expect not can_make(house, :pump(0))
+    and can_make(house, :pump(5))
+    and not can_make(house, :pump(6))
 }
 
 type Strength = Int where 4 <= it <= 16
@@ -62,9 +69,9 @@ test "each beat is named for what changed in it" (
   house =
     cottage(heights.map(it => it), piano_corner: corner, strengths: strengths.map(it => Int(it)))
   for jack in 0..6 {
-    if not can_pump(house, jack) { continue }
+    if not can_make(house, :pump(jack)) { continue }
     var before = house
-    for beat in pump(house, jack) {
+    for beat in play_out(house, :pump(jack)) {
       rise = beat.house.heights.sum() - before.heights.sum()
       expect (rise > 0) == (beat.event == :lift)
       expect (rise < 0) == (beat.event == :sink)
