@@ -3,6 +3,7 @@ import icons { Icon }
 import ./foreman { Advice }
 import ./game
 import ./move { can_make }
+import ./wording { order }
 
 pub view Commentary() {
   <div class="commentary">
@@ -28,7 +29,7 @@ view Hint(advice: Advice) {
   <div id="hint" class="hint" on.mount={Window.scroll_into_view("hint")}>
     <Icon name={icons.hard_hat}/>
     match advice {
-      :make(:pump(jack)) => <span>"“I'd pump {game.shown.plan.name_of(jack)} next.”"</span>
+      :make(move) => <span>"“I'd {order(game.shown, move)} next.”"</span>
       :take_back(count) => {
         <span>"“I can't see three stars from here.”"</span>
         <button class="small" on.click={game.take_back_several(count)}>

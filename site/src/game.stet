@@ -135,7 +135,7 @@ action play(beats: List<Beat>) {
 }
 
 table time_to_show(event: Event) -> Duration {
-  :lift  => 260ms
+  :move(_) => 260ms
   :crack => 300ms
   :roll  => 480ms
   :sink  => 420ms

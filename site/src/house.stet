@@ -1,9 +1,12 @@
 // A house as it stands at one moment, and the load that it puts on each jack.
-import ./plan { Corner, Jack, Plan, Wall, wall_weight }
+import ./plan { Cart, Corner, Jack, Plan, Wall, wall_weight }
 
 // A footing can't sink through the bedrock, and a jack can't be pumped past the end of its travel.
 pub const bedrock = 0
 pub const top_notch = 7
+
+// How many more tonnes a footing bears once it's cribbed.
+pub const crib_strength = 3
 
 pub type Height = Int where bedrock <= it <= top_notch
 
@@ -13,15 +16,46 @@ pub data House {
   heights: List<Height>,
   corners: List<Corner>,
   cracks: List<Bool>,
+  // Whether each piece is chocked, and whether each footing is cribbed.
+  chocks: List<Bool>,
+  cribs: List<Bool>,
 }
   where heights.size == plan.strengths.size
     and corners.size == plan.pieces.size
     and cracks.size == plan.walls.size
+    and chocks.size == plan.pieces.size
+    and cribs.size == plan.strengths.size
+    and in_use(chocks) <= plan.chock_supply()
+    and in_use(cribs) <= plan.crib_supply()
 
-// A house whose plaster is whole.
+fn in_use(places: [Bool]) -> Size { places.count(is_used => is_used) }
+
+// A house whose plaster is whole, with nothing taken from its cart.
 pub fn House.new(take plan: Plan, take heights: List<Height>, take corners: List<Corner>) -> House {
   cracks = List.filled(plan.walls.size, false)
-  House { plan: Frozen.of(plan), heights, corners, cracks }
+  chocks = List.filled(plan.pieces.size, false)
+  cribs = List.filled(plan.strengths.size, false)
+  House { plan: Frozen.of(plan), heights, corners, cracks, chocks, cribs }
+}
+
+// What's left on the cart.
+pub fn House.cart(self) -> Cart {
+  // What's in the house and what's on the cart add up to what the house came with.
+  spec supply = @plan.cart else Cart {}
+  claim result.chocks + @chocks.count(is_chocked => is_chocked) == supply.chocks
+  claim result.cribs + @cribs.count(is_cribbed => is_cribbed) == supply.cribs
+
+  Cart {
+    chocks: @plan.chock_supply() - in_use(@chocks),
+    cribs: @plan.crib_supply() - in_use(@cribs),
+  }
+}
+
+// The strength that's marked on a footing now.
+pub fn House.strength(self, jack: Jack) -> Int {
+  claim result == @plan.strengths[jack] + (if @cribs[jack] { 3 } else { 0 })
+
+  if @cribs[jack] { @plan.strengths[jack] + crib_strength } else { @plan.strengths[jack] }
 }
 
 // How much higher the wall's `from` end is than its `to` end.
@@ -112,18 +146,18 @@ pub fn House.is_level(self) -> Bool {
 
 pub fn House.crack_count(self) -> Size { @cracks.count(is_cracked => is_cracked) }
 
-// One jack has gone up by one notch, and nothing else has changed.
-pub spec fn is_lift(before: House, jack: Jack, after: House) -> Bool {
+// One jack has gone up by `rise` notches, and nothing else has changed.
+pub spec fn is_jacked(before: House, jack: Jack, rise: Int, after: House) -> Bool {
   jack < before.heights.size
     and identical(before, House { ..after, heights: before.heights })
     and every other in 0..before.heights.size {
-      after.heights[other] == before.heights[other] + (if other == jack { 1 } else { 0 })
+      after.heights[other] == before.heights[other] + (if other == jack { rise } else { 0 })
     }
 }
 
 // Raising a jack never lightens it, and never adds to the load on another.
 pub proof fn lifting_takes_weight(before: House, jack: Jack, after: House) {
-  require is_lift(before, jack, after)
+  require is_jacked(before, jack, 1, after)
   claim load_on(after, jack) >= load_on(before, jack)
   claim every other in 0..before.heights.size {
     other == jack or load_on(after, other) <= load_on(before, other)

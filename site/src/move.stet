@@ -1,16 +1,29 @@
 // What the player can do to a house, up to the moment when the house begins to answer.
-import ./house { House, is_lift, top_notch }
+import ./house { House, bedrock, is_jacked, top_notch }
 import ./plan { Jack }
 
-pub type Move = pump(Jack)
+pub type Move = pump(Jack) | let_down(Jack) | crib(Jack) | chock(piece: Size) | unchock(piece: Size)
 
 pub fn can_make(house: House, move: Move) -> Bool {
   claim result == match move {
     :pump(jack) => house.heights.get(jack) is some(0..=6)
+    :let_down(jack) => house.plan.cart is not none and house.heights.get(jack) is some(1..=7)
+    :crib(jack) => house.cribs.get(jack) == false and house.cart().cribs > 0
+    :chock(piece) => house.chocks.get(piece) == false and house.cart().chocks > 0
+    :unchock(piece) => house.chocks.get(piece) == true
   }
 
+  // A house with no cart takes only pumps.
+  claim if result and house.plan.cart is none { move is :pump(_) }
+
+  jacks = house.heights.size
   match move {
-    :pump(jack) => jack < house.heights.size and house.heights[jack] < top_notch
+    :pump(jack) => jack < jacks and house.heights[jack] < top_notch
+    :let_down(jack) => house.plan.has_cart() and jack < jacks and house.heights[jack] > bedrock
+    :crib(jack) => jack < jacks and not house.cribs[jack] and house.cart().cribs > 0
+    :chock(piece) =>
+      piece < house.chocks.size and not house.chocks[piece] and house.cart().chocks > 0
+    :unchock(piece) => piece < house.chocks.size and house.chocks[piece]
   }
 }
 
@@ -22,6 +35,10 @@ pub fn begin(before: House, move: Move) -> House {
   var house = copy before
   match move {
     :pump(jack) => house.heights[jack] += 1
+    :let_down(jack) => house.heights[jack] -= 1
+    :crib(jack) => house.cribs[jack] = true
+    :chock(piece) => house.chocks[piece] = true
+    :unchock(piece) => house.chocks[piece] = false
   }
 
   house
@@ -30,19 +47,31 @@ pub fn begin(before: House, move: Move) -> House {
 // The move has changed the one thing that it names, and nothing else.
 pub spec fn is_begun(before: House, move: Move, after: House) -> Bool {
   match move {
-    :pump(jack) => is_lift(before, jack, after)
+    :pump(jack) => is_jacked(before, jack, 1, after)
+    :let_down(jack) => is_jacked(before, jack, -1, after)
+    :crib(jack) => is_set(before.cribs, jack, true, after.cribs)
+      and identical(after, House { ..before, cribs: after.cribs })
+    :chock(piece) => is_set(before.chocks, piece, true, after.chocks)
+      and identical(after, House { ..before, chocks: after.chocks })
+    :unchock(piece) => is_set(before.chocks, piece, false, after.chocks)
+      and identical(after, House { ..before, chocks: after.chocks })
   }
+}
+
+spec fn is_set(before: [Bool], place: Int, value: Bool, after: [Bool]) -> Bool {
+  after.size == before.size
+    and every other, was in before { after[other] == (if other == place { value } else { was }) }
 }
 
 // How many notches the move itself raises this jack.
 pub fn Move.rise_at(self, jack: Jack) -> Int {
-  if self == :pump(jack) { 1 } else { 0 }
+  match self {
+    :pump(pumped) if pumped == jack => 1
+    :let_down(lowered) if lowered == jack => -1
+    else => 0
+  }
 }
 
 pub fn as_pumps(jacks: [Jack]) -> List<Move> { jacks.map(jack => Move.pump(jack)) }
 
-pub fn Move.pumped_jack(self) -> Jack? {
-  match self {
-    :pump(jack) => jack
-  }
-}
+pub fn Move.pumped_jack(self) -> Jack? { if self is :pump(jack) { jack } else { none } }

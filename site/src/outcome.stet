@@ -3,6 +3,7 @@ import ./house { House }
 import ./move { Move, can_make }
 import ./plan { Jack }
 import ./settle { Beat, harm_is_named, play_out, settled }
+import ./wording { capitalized, deed }
 
 pub type Outcome { before: House, move: Move, beats: List<Beat> }
   // A forecast or a report is never of anything but the real move.
@@ -45,8 +46,14 @@ pub fn Outcome.does_harm(self) -> Bool {
 }
 
 pub fn Outcome.report(self) -> Text {
-  :pump(jack) = @move
-  var clauses = ["{@before.plan.name_of(jack)} goes up a notch"] + @mishaps()
+  extent = match @move {
+    :pump(_) | :let_down(_) => " a notch"
+    :crib(jack) => " to bear {@after().strength(jack)} tonnes"
+    :chock(piece) => " on {@before.plan.name_of(@before.jack_under(piece))}"
+    :unchock(_) => ""
+  }
+
+  var clauses = ["{capitalized(deed(@before, @move))}{extent}"] + @mishaps()
   freed = @before.plan.walls.count(
     wall => @before.plan.has_door(wall) and @after().is_square(wall) and not @before.is_square(wall)
   )
@@ -56,10 +63,16 @@ pub fn Outcome.report(self) -> Text {
 }
 
 pub fn Outcome.forecast(self) -> Text {
-  :pump(jack) = @move
   mishaps = @mishaps()
-  result = if mishaps.is_empty() { "nothing rolls, sinks or cracks" } else { listed(mishaps) }
-  "If {@before.plan.name_of(jack)} goes up, {result}."
+
+  // Where a jack can be let down, sinking isn't mentioned unless a footing really sinks.
+  calm = if @before.plan.has_cart() {
+    "nothing else moves or cracks"
+  } else {
+    "nothing rolls, sinks or cracks"
+  }
+
+  "If {deed(@before, @move)}, {if mishaps.is_empty() { calm } else { listed(mishaps) }}."
 }
 
 // A clause for each roll, crack and sinking, in the order that they happen.

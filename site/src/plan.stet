@@ -1,5 +1,5 @@
-// What never changes about a house: where its jacks and walls are, how strong its soil is, and what
-// furniture it has. Weights are in tonnes, and heights in notches.
+// What never changes about a house: where its jacks and walls are, how strong its soil is, what
+// furniture it has, and what it comes with. Weights are in tonnes, and heights in notches.
 
 // Every wall weighs the same, counting the floor and the roof that rest on it.
 pub const wall_weight = 6
@@ -26,12 +26,16 @@ pub table Furniture | label: Str | weight: Int {
 // A piece of furniture never leaves its room, whose four corners stand on `jacks`.
 pub data Piece { kind: Furniture, jacks: [Jack; 4] }
 
+pub data Cart { chocks: Size = 0, cribs: Size = 0 }
+
 pub data Plan {
   columns: Int where it >= 2,
   // The most that the soil under each jack can bear.
   strengths: List<Int>,
   walls: List<Wall>,
   pieces: List<Piece>,
+  // A house with no cart takes only pumps. An empty cart still allows a jack to be let down.
+  cart: Cart? = none,
 }
   where every wall in walls { wall.from < wall.to < strengths.size }
     and every wall in walls { are_neighbors(wall.from, wall.to, columns) }
@@ -43,6 +47,10 @@ pub data Plan {
 fn are_neighbors(from: Jack, to: Jack, columns: Int) -> Bool {
   columns > 0 and (to - from == columns or (to - from == 1 and to % columns != 0))
 }
+
+pub fn Plan.has_cart(self) -> Bool { @cart is not none }
+pub fn Plan.chock_supply(self) -> Size { @cart?.chocks else 0 }
+pub fn Plan.crib_supply(self) -> Size { @cart?.cribs else 0 }
 
 pub fn Plan.jack_count(self) -> Size { @strengths.size }
 pub fn Plan.rows(self) -> Int { @jack_count() / @columns }

@@ -26,9 +26,7 @@ pub fn pump(tab: BrowserTab, names: Str) {
 
 // Makes a move on the plan, without waiting.
 pub fn make(tab: BrowserTab, move: Move) {
-  match move {
-    :pump(jack) => tab.click(css("#jack-{jack}"))
-  }
+  tab.click(css("#jack-{move.pumped_jack() else panic("the page has only pumps")}"))
 }
 
 pub fn heights(tab: BrowserTab) -> Text { tab.texts(css(".jack .height")).join(" ") }

@@ -4,7 +4,7 @@ import ./house { House, bedrock, load_on }
 import ./move { Move, begin, can_make, is_begun }
 import ./plan { Corner, Wall }
 
-pub type Event = lift | crack | roll | sink
+pub type Event = move(Move) | crack | roll | sink
 
 // One thing that happened, and the house as that left it.
 pub data Beat { event: Event, house: House }
@@ -16,9 +16,12 @@ pub fn play_out(before: House, move: Move) -> List<Beat> {
   claim never panics
   claim result.size > 0 and is_begun(before, move, result[0].house)
   claim is_lawful_run(result)
-  claim result[0].event == :lift and is_in_order(result)
+  claim result[0].event == :move(move) and is_in_order(result)
   claim is_at_rest(result[result.size - 1].house)
   claim every beat in result { identical(beat.house.plan, before.plan) }
+
+  // A chocked piece never moves, and nothing but the move itself touches a chock or a crib.
+  claim every beat in result { keeps_gear(result[0].house, beat.house) }
 
   // A wall ends up cracked just if it was already, or was past its limit at any moment.
   claim every index, wall in before.plan.walls {
@@ -27,7 +30,7 @@ pub fn play_out(before: House, move: Move) -> List<Beat> {
   }
 
   var house = begin(before, move)
-  var beats: List<Beat> = [Beat { event: :lift, house }]
+  var beats: List<Beat> = [Beat { event: :move(move), house }]
 
   // Furniture rolls before the ground gives way, so a lift that tips a piano off a footing spares
   // that footing.
@@ -35,8 +38,9 @@ pub fn play_out(before: House, move: Move) -> List<Beat> {
     decreases house.heights.sum()
     invariant beats.size > 0 and identical(beats[beats.size - 1].house, house)
     invariant is_begun(before, move, beats[0].house) and is_lawful_run(beats)
-    invariant beats[0].event == :lift and is_in_order(beats)
+    invariant beats[0].event == :move(move) and is_in_order(beats)
     invariant every beat in beats { identical(beat.house.plan, before.plan) }
+    invariant every beat in beats { keeps_gear(beats[0].house, beat.house) }
     invariant every index, wall in before.plan.walls {
       (house.cracks[index] or is_strained(house, wall))
         == (before.cracks[index] or any beat in beats { is_strained(beat.house, wall) })
@@ -78,7 +82,7 @@ fn with_walls_cracked(house: House) -> House {
 
 fn with_furniture_rolled(house: House) -> House {
   proved require strained_walls_are_cracked(house)
-  claim is_lawful(house, result) and furniture_is_lowest(result)
+  claim is_lawful(house, result) and loose_furniture_is_lowest(result)
   claim identical(result, House { ..house, corners: result.corners })
   claim result.corners == house.corners or is_next(house, :roll, result)
 
@@ -90,7 +94,7 @@ fn with_furniture_rolled(house: House) -> House {
 
 // All the overloaded footings sink together, so the order of the jacks doesn't matter.
 fn with_footings_sunk(house: House) -> House {
-  proved require strained_walls_are_cracked(house) and furniture_is_lowest(house)
+  proved require strained_walls_are_cracked(house) and loose_furniture_is_lowest(house)
   claim is_lawful(house, result)
   claim identical(result, House { ..house, heights: result.heights })
   claim result.heights == house.heights or is_next(house, :sink, result)
@@ -102,17 +106,18 @@ fn with_footings_sunk(house: House) -> House {
 
   var heights = house.heights
   for jack, load in house.loads() {
-    if load > house.plan.strengths[jack] and heights[jack] > bedrock { heights[jack] -= 1 }
+    if load > house.strength(jack) and heights[jack] > bedrock { heights[jack] -= 1 }
   }
 
   House { ..house, heights }
 }
 
-// A piece stays put unless some corner of its room is lower. If several are the lowest, it takes
-// the first of them that it comes to, going clockwise.
+// A piece stays put if it's chocked, or no corner of its room is lower. If several are the lowest,
+// it takes the first of them that it comes to, going clockwise.
 fn lowest_corner(house: House, piece: Size) -> Corner {
   require piece < house.corners.size
 
+  if house.chocks[piece] { return house.corners[piece] }
   jacks = house.plan.pieces[piece].jacks
   var lowest = house.corners[piece]
   for turn in 1..4 {
@@ -125,6 +130,14 @@ fn lowest_corner(house: House, piece: Size) -> Corner {
 
 // The rest of this file states the rules that `play_out` is proved to keep.
 
+spec fn keeps_gear(first: House, later: House) -> Bool {
+  later.chocks == first.chocks
+    and later.cribs == first.cribs
+    and every piece, is_chocked in first.chocks {
+      if is_chocked { later.corners[piece] == first.corners[piece] }
+    }
+}
+
 spec fn is_lawful_run(beats: [Beat]) -> Bool {
   every i in 1..beats.size { is_lawful(beats[i - 1].house, beats[i].house) }
 }
@@ -132,9 +145,11 @@ spec fn is_lawful_run(beats: [Beat]) -> Bool {
 // What a house may do by itself, from one moment to the next.
 spec fn is_lawful(before: House, after: House) -> Bool {
   identical(after.plan, before.plan)
+    and after.chocks == before.chocks
+    and after.cribs == before.cribs
     and only_overloaded_footings_sink(before, after)
     and only_strained_walls_crack(before, after)
-    and furniture_only_rolls_downhill(before, after)
+    and only_loose_furniture_rolls_downhill(before, after)
 }
 
 spec fn only_overloaded_footings_sink(before: House, after: House) -> Bool {
@@ -152,11 +167,12 @@ spec fn only_strained_walls_crack(before: House, after: House) -> Bool {
   }
 }
 
-spec fn furniture_only_rolls_downhill(before: House, after: House) -> Bool {
+spec fn only_loose_furniture_rolls_downhill(before: House, after: House) -> Bool {
   every index, piece in before.plan.pieces {
     after.corners[index] == before.corners[index]
-      or before.heights[piece.jacks[after.corners[index]]]
-        < before.heights[piece.jacks[before.corners[index]]]
+      or (not before.chocks[index]
+        and before.heights[piece.jacks[after.corners[index]]]
+          < before.heights[piece.jacks[before.corners[index]]])
   }
 }
 
@@ -170,17 +186,17 @@ spec fn is_next(before: House, event: Event, after: House) -> Bool {
   opaque
 
   match event {
-    :lift => false
+    :move(_) => false
     :crack => not strained_walls_are_cracked(before)
       and identical(after, House { ..before, cracks: after.cracks })
       and strained_walls_are_cracked(after)
     :roll => strained_walls_are_cracked(before)
-      and not furniture_is_lowest(before)
+      and not loose_furniture_is_lowest(before)
       and identical(after, House { ..before, corners: after.corners })
-      and furniture_is_lowest(after)
+      and loose_furniture_is_lowest(after)
       and ties_go_clockwise(before, after)
     :sink => strained_walls_are_cracked(before)
-      and furniture_is_lowest(before)
+      and loose_furniture_is_lowest(before)
       and not footings_hold(before)
       and identical(after, House { ..before, heights: after.heights })
       and overloaded_footings_all_sink(before, after)
@@ -211,7 +227,7 @@ spec fn overloaded_footings_all_sink(before: House, after: House) -> Bool {
 
 // Nothing is left that should have cracked, rolled or sunk.
 spec fn is_at_rest(house: House) -> Bool {
-  strained_walls_are_cracked(house) and furniture_is_lowest(house) and footings_hold(house)
+  strained_walls_are_cracked(house) and loose_furniture_is_lowest(house) and footings_hold(house)
 }
 
 spec fn footings_hold(house: House) -> Bool {
@@ -222,16 +238,16 @@ spec fn strained_walls_are_cracked(house: House) -> Bool {
   every index, wall in house.plan.walls { house.cracks[index] or not is_strained(house, wall) }
 }
 
-spec fn furniture_is_lowest(house: House) -> Bool {
+spec fn loose_furniture_is_lowest(house: House) -> Bool {
   every index, piece in house.plan.pieces {
-    every jack in piece.jacks {
+    house.chocks[index] or every jack in piece.jacks {
       house.heights[piece.jacks[house.corners[index]]] <= house.heights[jack]
     }
   }
 }
 
 spec fn is_overloaded(house: House, jack: Int) -> Bool {
-  load_on(house, jack) > house.plan.strengths[jack]
+  load_on(house, jack) > house.plan.strengths[jack] + (if house.cribs[jack] { 3 } else { 0 })
 }
 
 spec fn is_strained(house: House, wall: Wall) -> Bool {
@@ -241,7 +257,10 @@ spec fn is_strained(house: House, wall: Wall) -> Bool {
 
 // A run has a beat that's named for a crack or a sinking just if it ends with more cracked or sunk.
 pub proof fn harm_is_named(beats: [Beat]) {
-  require beats.size > 0 and beats[0].event == :lift and is_lawful_run(beats) and is_in_order(beats)
+  require beats.size > 0
+    and beats[0].event is :move(_)
+    and is_lawful_run(beats)
+    and is_in_order(beats)
 
   spec first = beats[0].house
   spec last = beats[beats.size - 1].house

@@ -13,13 +13,19 @@ pub fn toggle() { @muted.set(not @is_muted) }
 
 pub fn play(event: Event) {
   match event {
-    :lift => {
+    :move(:pump(_)) => {
       for click in 0..3 {
         tone(:square, 900.0, 400.0, 0.025, delay: 0.05 * F64(click), volume: 0.03)
       }
 
       tone(:triangle, 110.0, 190.0, 0.22)
     }
+    :move(:let_down(_)) => tone(:triangle, 190.0, 110.0, 0.22)
+    :move(:crib(_)) => {
+      for knock in 0..3 { tone(:triangle, 240.0, 150.0, 0.05, delay: 0.08 * F64(knock)) }
+    }
+    :move(:chock(_)) => tone(:triangle, 420.0, 220.0, 0.07)
+    :move(:unchock(_)) => tone(:triangle, 220.0, 420.0, 0.07)
     :crack => {
       for snap in 0..5 {
         tone(:sawtooth, 2600.0, 180.0, 0.04, delay: 0.028 * F64(snap))
