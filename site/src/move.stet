@@ -1,8 +1,10 @@
 // What the player can do to a house, up to the moment when the house begins to answer.
+import json { Json }
 import ./house { House, bedrock, is_jacked, top_notch }
 import ./plan { Jack }
 
 pub type Move = pump(Jack) | let_down(Jack) | crib(Jack) | chock(piece: Size) | unchock(piece: Size)
+pub Move is Json
 
 pub fn can_make(house: House, move: Move) -> Bool {
   claim result == match move {

@@ -4,11 +4,14 @@ import ./job { Attempt, Stars }
 import ./move { Move, as_pumps }
 import ./plan { Jack }
 
-// Both maps are keyed by a job's id.
+// The maps are keyed by a job's id.
 pub data Progress {
   stars: Map<Text, Stars> = Map(),
-  // The pumps so far in each house that isn't level yet.
+  // The pumps so far in each house that isn't level yet, and has had no other move.
   unfinished: Map<Text, List<Jack>> = Map(),
+  // The moves so far in the rest. They're kept apart because an earlier version, in a tab that was
+  // left open, would find all of its progress unreadable if they were among the pumps.
+  mixed: Map<Text, List<Move>> = Map(),
 }
 
 pub Progress is Json
@@ -21,9 +24,15 @@ pub fn Progress.stars_for(self, id: Str) -> Stars {
 
 // The moves to make again when a house is opened.
 pub fn Progress.moves_for(self, id: Str) -> List<Move> {
-  claim if @unfinished.has(id) { result == as_pumps(@unfinished[id]) } else { result.is_empty() }
+  claim if @mixed.has(id) {
+    result == @mixed[id]
+  } else if @unfinished.has(id) {
+    result == as_pumps(@unfinished[id])
+  } else {
+    result.is_empty()
+  }
 
-  as_pumps(@unfinished.get(id) else [])
+  @mixed.get(id) else as_pumps(@unfinished.get(id) else [])
 }
 
 // Whether this attempt is what's saved for its house. A level one is saved as no moves at all.
@@ -47,15 +56,21 @@ pub fn Progress.record(edit self, attempt: Attempt) {
     if other != attempt.job.id {
       @stars.get(other) == (old @stars).get(other)
         and @unfinished.get(other) == (old @unfinished).get(other)
+        and @mixed.get(other) == (old @mixed).get(other)
     }
   }
 
   job = attempt.job
   earned = attempt.stars(job.par())
   if earned > @stars_for(job.id) { @stars[job.id] = earned }
-  if earned > 0 or attempt.moves.is_empty() {
-    _ = @unfinished.swap_remove(job.id)
+  _ = @unfinished.swap_remove(job.id)
+  _ = @mixed.swap_remove(job.id)
+  if earned > 0 or attempt.moves.is_empty() { return }
+
+  jacks = attempt.moves.filter_map(move => move.pumped_jack())
+  if as_pumps(jacks) == attempt.moves {
+    @unfinished[job.id] = jacks
   } else {
-    @unfinished[job.id] = attempt.moves.filter_map(move => move.pumped_jack())
+    @mixed[job.id] = attempt.moves
   }
 }
