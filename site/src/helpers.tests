@@ -1,5 +1,7 @@
 import ./house { Height, House }
 import ./job { Job }
+import ./move { Move, can_make }
+import ./settle { settled }
 import ./plan { Cart, Corner, Piece, Plan, grid_walls, room_jacks }
 
 // Two rooms side by side, on jacks A1 B1 C1 and A2 B2 C2, with a piano in the left one. Every wall
@@ -55,4 +57,59 @@ pub fn expect_sound(job: Job) {
 
   solved = job.replay(job.solution)
   expect solved.moves == job.solution and solved.stars(job.par()) == 3
+}
+
+// Every move that the house can take now.
+pub fn open_moves(house: House) -> List<Move> {
+  var moves = List<Move>()
+  for jack in 0..house.heights.size { moves.extend([:pump(jack), :let_down(jack), :crib(jack)]) }
+  for piece in 0..house.corners.size { moves.extend([:chock(piece), :unchock(piece)]) }
+
+  moves.filter(move => can_make(house, move))
+}
+
+// Whether `allowed` moves or fewer, all of which `may_use` accepts, can level the house without a
+// crack. It tries every sequence, and gives one up only when the house is out of reach.
+pub fn can_level(start: House, allowed: Int, may_use: fn(Move) -> Bool) -> Bool {
+  may_sink = List.filled_by(start.heights.size, jack => can_be_overloaded(start.plan, jack))
+  var seen = Set.of([start]), frontier: List<House> = [start]
+  for left in reverse 0..allowed {
+    var next = List<House>()
+    for house in frontier {
+      for move in open_moves(house) {
+        if not may_use(move) { continue }
+        after = settled(house, move)
+        if after.crack_count() > 0 { continue }
+        if after.is_level() { return true }
+        if not is_in_reach(after, may_sink, left) or seen.has(after) { continue }
+        seen.add(after)
+        next.push(after)
+      }
+    }
+
+    frontier = next
+  }
+
+  false
+}
+
+// Each notch takes a move, except that a footing may sink for nothing.
+fn is_in_reach(house: House, may_sink: [Bool], moves: Int) -> Bool {
+  for finish in 0..=7 {
+    var notches = 0
+    for jack, height in house.heights {
+      if height < finish or not may_sink[jack] { notches += (height - finish).abs() }
+    }
+
+    if notches <= moves { return true }
+  }
+
+  false
+}
+
+// With each of its walls at its limit, and every piece that can reach it on top of it.
+fn can_be_overloaded(plan: Plan, jack: Int) -> Bool {
+  walls = plan.walls.filter(wall => wall.from == jack or wall.to == jack)
+  pieces = plan.pieces.filter(piece => piece.jacks.has(jack))
+  walls.sum(wall => 3 + wall.limit) + pieces.sum(piece => piece.kind.weight) > plan.strengths[jack]
 }

@@ -2,7 +2,7 @@
 import ./house { Height, House }
 import ./job { Job, Paint }
 import ./move { Move }
-import ./plan { Corner, Furniture, Jack, Piece, Plan, grid_walls, jack_name, room_jacks }
+import ./plan { Cart, Corner, Furniture, Jack, Piece, Plan, grid_walls, jack_name, room_jacks }
 
 // The numbers come in rows, as on the plan.
 pub data Survey {
@@ -16,6 +16,8 @@ pub data Survey {
   limits: List<List<Size>>,
   // Each piece, the jack at the back left of its room, and the jack that it starts above.
   furniture: List<(Furniture, Text, Text)>,
+  cart: Cart? = none,
+  // Moves such as "A1 down:B1 crib:C1 chock:piano pull:piano", where a jack alone is a pump.
   solution: Text,
 }
 
@@ -30,10 +32,24 @@ pub fn Survey.job(self) -> Job {
 
   limits = @limits.flat_map(row => row)
   walls = grid_walls(columns, @heights.size, index => limits[index])
-  plan = Plan { columns, strengths: @strengths.flat_map(row => row), walls, pieces }
+  plan = Plan { columns, strengths: @strengths.flat_map(row => row), walls, pieces, cart: @cart }
   start = House.new(plan, @heights.flat_map(row => row), corners)
-  solution = @solution.words().list().map(name => Move.pump(@jack_named(name)))
-  Job { id: @id, title: @title, brief: @brief, paint: @paint, start, solution }
+  Job { id: @id, title: @title, brief: @brief, paint: @paint, start, solution: @moves() }
+}
+
+fn Survey.moves(self) -> List<Move> {
+  @solution.words().list().map(word => match word.cut(':') {
+    (name, none) => Move.pump(@jack_named(name))
+    ("down", some(name)) => Move.let_down(@jack_named(name))
+    ("crib", some(name)) => Move.crib(@jack_named(name))
+    ("chock", some(label)) => Move.chock(@piece_named(label))
+    ("pull", some(label)) => Move.unchock(@piece_named(label))
+    else => panic("there's no move {word}")
+  })
+}
+
+fn Survey.piece_named(self, label: Str) -> Size {
+  @furniture.find_where(((kind, _, _)) => kind.label == label) else panic("there's no {label}")
 }
 
 fn Survey.jack_named(self, name: Str) -> Jack {

@@ -1,0 +1,31 @@
+import ./helpers { can_level, expect_sound }
+
+test "every house starts crooked, whole and at rest, and its solution earns three stars" {
+  for job in jobs {
+    expect_sound(job)
+    expect job.start.plan.has_cart()
+  }
+}
+
+test "par is the fewest moves that level each house without a crack" {
+  set_time_limit(3m)
+  job = jobs[each(0..jobs.size)]
+  expect can_level(job.start, job.par(), _ => true)
+  expect not can_level(job.start, job.par() - 1, _ => true)
+}
+
+test "no house earns three stars by pumps alone" {
+  for job in jobs {
+    expect not can_level(job.start, job.par(), move => move is :pump(_))
+  }
+}
+
+test "a jack that's let down can crack a wall, and sink the footing beside it" {
+  job = jobs[0]
+  attempt = job.replay([:let_down(4), :let_down(4)])
+  expect attempt.house.heights == [4, 4, 2, 2, 1, 2]
+    and attempt.house.loads() == [8, 14, 4, 5, 8, 7]
+  expect job.depths(attempt.moves, attempt.house) == [0, 0, 0, 1, 0, 0]
+  expect job.last_outcome(attempt.moves)?.report()
+    == "B2 is let down a notch, wall B1–B2 cracks and A2 sinks 1 notch under 7 tonnes."
+}
