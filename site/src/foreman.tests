@@ -1,6 +1,7 @@
 import random
+import ./helpers { open_moves }
 import ./job { Attempt }
-import ./move { as_pumps }
+import ./quarry
 import ./street
 
 fn job_named(id: Str) -> Job { street.job_named(id) else panic("no such job") }
@@ -19,7 +20,12 @@ test "the foreman keeps a player's own good start, and takes back only the mista
 type House12 = Int where 0 <= it < 12
 
 fn expect_three_stars_by_hints(job: Job, choices: [u8]) {
-  var attempt = job.replay(choices.map(choice => Move.pump(Int(choice) % job.start.heights.size)))
+  var attempt = Attempt(job)
+  for choice in choices {
+    moves = open_moves(attempt.house)
+    attempt.make(moves.get(Int(choice) % max(1, moves.size)) else break)
+  }
+
   if attempt.house.is_level() { return }
 
   if advise(job, attempt.moves) is some(:take_back(count)) { attempt = attempt.earlier(count) }
@@ -37,6 +43,18 @@ test "after any pumps in any house, doing as he says earns three stars" (
   choices: [u8],
 ) {
   expect_three_stars_by_hints(street.jobs[number], choices)
+}
+
+test "after any moves on Quarry Road, doing as he says earns three stars" (choices: [u8]) {
+  set_time_limit(2m)
+  for job in quarry.jobs { expect_three_stars_by_hints(job, choices) }
+}
+
+test "he names any kind of move, and takes back a crib that's wasted" {
+  expect advise(quarry.jobs[0], [:pump(5), :pump(2)]) == :make(:let_down(0))
+  expect advise(quarry.jobs[1], [:pump(4)]) == :make(:chock(0))
+  expect advise(quarry.jobs[2], [:pump(5), :pump(5)]) == :make(:crib(3))
+  expect advise(quarry.jobs[2], [:crib(2), :pump(3)]) == :take_back(2)
 }
 
 test "his advice earns three stars in a made-up house too" (plot: u16, choices: [u8]) {
@@ -88,7 +106,7 @@ test "he never takes back a pump that could have been kept" {
   }
 }
 
-// Checks his advice here and after each further pump, up to par or a crack, and returns whether
+// Checks his advice here and after each further move, up to par or a crack, and returns whether
 // three stars can still be had, at any height.
 fn expect_exact_advice(job: Job, attempt: Attempt, edit known: Map<(House, Int), Bool>) -> Bool {
   if attempt.house.is_level() { return attempt.stars(job.par()) == 3 }
@@ -97,10 +115,10 @@ fn expect_exact_advice(job: Job, attempt: Attempt, edit known: Map<(House, Int),
 
   var winners = List<Move>()
   if attempt.moves.size < job.par() and attempt.house.crack_count() == 0 {
-    for jack in 0..attempt.house.heights.size {
+    for move in open_moves(attempt.house) {
       var next = copy attempt
-      if next.make(:pump(jack)).is_empty() { continue }
-      if expect_exact_advice(job, next, edit known) { winners.push(:pump(jack)) }
+      next.make(move)
+      if expect_exact_advice(job, next, edit known) { winners.push(move) }
     }
   }
 
@@ -115,9 +133,9 @@ fn expect_exact_advice(job: Job, attempt: Attempt, edit known: Map<(House, Int),
 
 // Crooked Manor, the twelfth, has too many positions. Plot 319 has a dead end that differs from a
 // way to win only in where the furniture is.
-const searched: List<Job> = street.jobs[..11].list() + [job_named("plot-319")]
+const searched: List<Job> = street.jobs[..11].list() + [job_named("plot-319")] + quarry.jobs
 
-test "in every position, he names a pump that leads to three stars, unless there's none" {
+test "in every position, he names a move that leads to three stars, unless there's none" {
   set_time_limit(3m)
   job = searched[each(0..searched.size)]
   var known = Map<(House, Int), Bool>()

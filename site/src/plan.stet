@@ -130,6 +130,16 @@ pub fn Plan.level_load(self, jack: Jack) -> Int {
   @walls.count(wall => wall.from == jack or wall.to == jack) * wall_weight / 2
 }
 
+// No jack carries more than this while every wall is within its limit.
+pub fn Plan.heaviest_load(self, jack: Jack) -> Int {
+  @walls.sum(wall => wall.heaviest_share(jack))
+    + @pieces.sum(piece => if piece.jacks.has(jack) { piece.kind.weight } else { 0 })
+}
+
+fn Wall.heaviest_share(self, jack: Jack) -> Int {
+  if @from == jack or @to == jack { min(wall_weight, wall_weight / 2 + @limit) } else { 0 }
+}
+
 pub fn Plan.soil_under(self, jack: Jack) -> Soil {
   spare = @strengths[jack] - @level_load(jack)
   if spare <= 2 { :peat } else if spare <= 5 { :clay } else { :gravel }
