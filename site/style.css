@@ -80,6 +80,7 @@ main {
   flex-direction: column;
   gap: 0.75rem;
 }
+.panel.with-cart { --room-for-plan: 100dvh - 500px; }
 
 .tally { display: flex; margin: 0; }
 .tally div { flex: 1; text-align: center; }
@@ -101,6 +102,8 @@ main {
   .job p { font-size: 0.85rem; line-height: 1.3; }
   .scene { position: relative; top: 0; height: clamp(220px, 35svh, 88vw); }
   .panel { --room-for-plan: 65svh - 300px; gap: 0.5rem; }
+  .panel.with-cart { --room-for-plan: 70svh - 365px; }
+  .scene:has(+ .with-cart) { height: clamp(190px, 30svh, 88vw); }
   .tally dd { font-size: 1.2rem; }
 }
 

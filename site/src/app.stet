@@ -3,11 +3,12 @@ import icons { Icon }
 import site
 import widgets/shortcuts
 import ./blueprint { Blueprint }
-import ./commentary { Commentary }
+import ./commentary { Commentary, Refusal }
 import ./game
 import ./help { Help }
 import ./houses { HousePicker }
 import ./keys
+import ./kit { Kit }
 import ./scene { Scene }
 import ./sound
 import ./verdict { Verdict }
@@ -47,10 +48,12 @@ view Page() {
         <p>{game.job.brief}</p>
       </hgroup>
       <div class="scene"><Scene key={game.job.id}/></div>
-      <div class="panel">
+      <div class="panel" class.with-cart={game.shown.plan.has_cart()}>
         <Tally/>
+        if game.shown.plan.has_cart() { <Kit/> }
         <Blueprint house={game.shown}/>
         <Tools/>
+        <Refusal/>
         if game.is_level { <Verdict on.browse={@open_dialog = :houses}/> } else { <Commentary/> }
       </div>
     </main>
@@ -62,7 +65,9 @@ view Page() {
 view Tally() {
   <dl class="tally">
     <div class.over={game.attempt.moves.size > game.job.par()}>
-      <dt>"Pumps"</dt>
+      <dt>
+        if game.shown.plan.has_cart() { "Moves" } else { "Pumps" }
+      </dt>
       <dd>{game.attempt.moves.size}</dd>
     </div>
     <div><dt>"Par"</dt><dd>{game.job.par()}</dd></div>

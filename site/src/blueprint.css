@@ -25,7 +25,7 @@
   line-height: 1;
 }
 
-.jack, .wall, .piece {
+.jack, .crib, .wall, .piece {
   position: absolute;
   left: calc(var(--x) * var(--bay));
   top: calc(var(--y) * var(--bay));
@@ -60,13 +60,25 @@
 .jack.overloaded { --face: #c0301c; --ring: #ff9b8a; color: white; }
 .jack[aria-disabled="true"] { opacity: 1; cursor: default; }
 .jack.aimed { scale: 1.06; }
-.jack.advised { animation: beckon 900ms infinite alternate; box-shadow: 0 0 0 8px #ffe08a; }
+.jack.advised, .piece.advised { animation: beckon 900ms infinite alternate; box-shadow: 0 0 0 8px #ffe08a; }
 .jack:active { scale: 0.95; }
-.jack:focus-visible { outline: 3px solid white; outline-offset: 2px; }
+.jack:focus-visible, .piece:focus-visible { outline: 3px solid white; outline-offset: 2px; }
 
 .name { font-size: calc(10.5 * var(--unit)); font-weight: 600; opacity: 0.8; }
 .height { font-size: calc(22 * var(--unit)); font-weight: 800; }
 .load { font-size: calc(11.5 * var(--unit)); font-weight: 700; }
+
+/* What a click on the jack will do. */
+.tool { position: absolute; left: calc(3 * var(--unit)); top: 50%; translate: 0 -50%; opacity: 0.8; }
+.tool :global(svg) { display: block; width: calc(14 * var(--unit)); height: calc(14 * var(--unit)); stroke-width: 3; }
+
+.crib {
+  width: calc(68 * var(--unit));
+  height: calc(68 * var(--unit));
+  translate: -50% -50%;
+  border-radius: 3px;
+  background: repeating-linear-gradient(#e0a85c 0 11%, #6b4123 0 14.8%);
+}
 
 .change {
   position: absolute;
@@ -122,6 +134,34 @@
 }
 .piece :global(svg) { width: 1.8em; height: 1.8em; }
 
+button.piece {
+  gap: 0;
+  min-height: 0;
+  padding: calc(1.5 * var(--unit));
+  border: 1.5px dashed currentColor;
+  border-radius: 6px;
+  background: #1f4670;
+  line-height: 1;
+  cursor: pointer;
+  touch-action: manipulation;
+}
+button.piece[aria-disabled="true"] { opacity: 1; border-color: transparent; cursor: default; }
+button.piece.aimed { color: white; }
+button.piece.chocked { border: 1.5px solid #ffd23f; color: #2c1a00; background: #ffd23f; }
+
+/* The mark is small, so a finger can land a little way off. */
+button.piece::before { content: ""; position: absolute; inset: calc(50% - 22px); }
+
+/* A wedge on each side. */
+.chocked::after {
+  content: "";
+  position: absolute;
+  inset: 50% calc(-11 * var(--unit)) -1.5px;
+  z-index: -1;
+  background: #ffd23f;
+  clip-path: polygon(0 100%, 25% 0, 75% 0, 100% 100%);
+}
+
 .legend {
   display: flex;
   flex-wrap: wrap;
@@ -132,6 +172,7 @@
   color: #b9d3f0;
   font-size: 0.75rem;
 }
+.legend:has(+ .legend) { padding-bottom: 0.1rem; text-align: center; }
 .legend b { color: white; }
 
 @keyframes tremble { from { rotate: -9deg; } to { rotate: 9deg; } }

@@ -1,22 +1,38 @@
-// The house from above, with every number that the rules go by, and a button for each jack.
+// The house from above, with every number that the rules go by, and a button for each move.
 // Positions are counted in bays from the back left jack, and blueprint.css turns them into lengths.
 import icons { Icon }
 import ./game
 import ./house { House }
+import ./kit { tool_icon }
 import ./move { can_make }
 import ./plan { Furniture, Jack, Plan }
+import ./tool { Target }
+import ./wording { capitalized, order }
 
 pub view Blueprint(house: House) {
   plan = house.plan
 
   <div class="blueprint" role="group" aria-label="Plan of the jacks">
     <div class="grid" style.--across={plan.columns - 1} style.--deep={plan.rows() - 1}>
+      for jack in 0..plan.jack_count() {
+        if house.cribs[jack] { <CribMark plan={plan} jack={jack}/> }
+      }
       for index in 0..plan.walls.size { <WallMark house={house} index={index}/> }
       for index in 0..plan.pieces.size { <PieceMark house={house} index={index}/> }
       for jack, load in house.loads() key jack {
         <JackButton house={house} jack={jack} load={load}/>
       }
     </div>
+    if plan.has_cart() {
+      <p id="prompt" class="legend">
+        <span>
+          "Choose a jack to "
+          <b>{game.tool.purpose}</b>
+          ", or furniture to "
+          <b>"chock or free it"</b>
+        </span>
+      </p>
+    }
     <p class="legend">
       <span><b>"3"</b>" height"</span>
       <span><b>"8/9"</b>" load / soil's strength"</span>
@@ -25,31 +41,45 @@ pub view Blueprint(house: House) {
   </div>
 }
 
-view JackButton(house: House, jack: Jack, load: Int) {
-  plan = house.plan
-  (name, height, strength) = (plan.name_of(jack), house.heights[jack], plan.strengths[jack])
+// A button that makes a move, and is named for the move that it would make now.
+view MoveButton(house: House, target: Target, children: view(), ...button) {
+  move = game.move_at(target)
 
   <button
+    ...
+    aria-label={capitalized(order(house, move))}
+    aria-disabled={house.is_level() or not can_make(house, move)}
+    class.advised={game.is_advised(target)}
+    class.aimed={game.aimed == target}
+    on.click={
+      // A tap leaves the focus here, and a forecast then would be mistaken for what just happened.
+      if event.touch { game.stop_aiming(target) }
+      game.work_on(target)
+    }
+    on.pointerenter={game.aim(target)}
+    on.pointerleave={game.stop_aiming(target)}
+    on.focus={game.aim(target)}
+    on.blur={game.stop_aiming(target)}
+  >
+    children()
+  </button>
+}
+
+view JackButton(house: House, jack: Jack, load: Int) {
+  plan = house.plan
+  (name, height, strength) = (plan.name_of(jack), house.heights[jack], house.strength(jack))
+  ground = if house.cribs[jack] { "a crib" } else { "soil" }
+
+  <MoveButton
+    house={house}
+    target={:jack(jack)}
     id="jack-{jack}"
     class="plain jack {plan.soil_under(jack).name}"
     class.overloaded={load > strength}
     style.--x={plan.column_of(jack)}
     style.--y={plan.row_of(jack)}
     style.--burden="{min(100, 100 * load / strength)}%"
-    aria-label="Pump {name}"
-    aria-description="Height {height}, carrying {load} tonnes on soil that bears {strength}"
-    aria-disabled={house.is_level() or not can_make(house, :pump(jack))}
-    class.advised={game.advice == :make(:pump(jack))}
-    class.aimed={game.aimed == jack}
-    on.click={
-      // A tap leaves the focus here, and a forecast then would be mistaken for what just happened.
-      if event.touch { game.stop_aiming(jack) }
-      game.pump(jack)
-    }
-    on.pointerenter={game.aim(jack)}
-    on.pointerleave={game.stop_aiming(jack)}
-    on.focus={game.aim(jack)}
-    on.blur={game.stop_aiming(jack)}
+    aria-description="Height {height}, carrying {load} tonnes on {ground} that bears {strength}"
     on.keydown.left.prevent={focus_beside(plan, jack, -1, 0)}
     on.keydown.right.prevent={focus_beside(plan, jack, 1, 0)}
     on.keydown.up.prevent={focus_beside(plan, jack, 0, -1)}
@@ -58,6 +88,9 @@ view JackButton(house: House, jack: Jack, load: Int) {
     <span class="name">{name}</span>
     <span class="height">{height}</span>
     <span class="load">"{load}/{strength}"</span>
+    if plan.has_cart() {
+      <span class="tool"><Icon name={tool_icon(game.tool)}/></span>
+    }
     if game.forecast is some(forecast) {
       change = forecast.after().loads()[jack] - load
       if forecast.notches_sunk(jack) > 0 {
@@ -68,7 +101,7 @@ view JackButton(house: House, jack: Jack, load: Int) {
         </span>
       }
     }
-  </button>
+  </MoveButton>
 }
 
 fn focus_beside(plan: Plan, jack: Jack, right: Int, forward: Int) {
@@ -76,6 +109,16 @@ fn focus_beside(plan: Plan, jack: Jack, right: Int, forward: Int) {
   if 0 <= column < plan.columns and 0 <= row < plan.rows() {
     Window.focus("jack-{row * plan.columns + column}")
   }
+}
+
+view CribMark(plan: Plan, jack: Jack) {
+  <div
+    class="crib"
+    style.--x={plan.column_of(jack)}
+    style.--y={plan.row_of(jack)}
+    role="img"
+    aria-label="A crib under {plan.name_of(jack)}"
+  ></div>
 }
 
 view WallMark(house: House, index: Size) {
@@ -105,17 +148,33 @@ view PieceMark(house: House, index: Size) {
   plan = house.plan
   kind = plan.pieces[index].kind
   (x, y) = house.place_of(index, 0.37)
+  state = if house.chocks[index] { ", chocked" } else { "" }
+  description =
+    "The {kind.label}, {kind.weight} tonnes on {plan.name_of(house.jack_under(index))}{state}"
 
-  <div
-    class="piece"
-    style.--x={x}
-    style.--y={y}
-    role="img"
-    aria-label="The {kind.label}, {kind.weight} tonnes on {plan.name_of(house.jack_under(index))}"
-  >
-    <Icon name={icon_for(kind)}/>
-    <span>"{kind.weight} t"</span>
-  </div>
+  if plan.has_cart() {
+    <MoveButton
+      house={house}
+      target={:piece(index)}
+      id="piece-{index}"
+      class="plain piece"
+      class.chocked={house.chocks[index]}
+      style.--x={x}
+      style.--y={y}
+      aria-description={description}
+    >
+      <PieceFace kind={kind}/>
+    </MoveButton>
+  } else {
+    <div class="piece" style.--x={x} style.--y={y} role="img" aria-label={description}>
+      <PieceFace kind={kind}/>
+    </div>
+  }
+}
+
+view PieceFace(kind: Furniture) {
+  <Icon name={icon_for(kind)}/>
+  <span>"{kind.weight} t"</span>
 }
 
 table icon_for(kind: Furniture) -> icons.Drawing {

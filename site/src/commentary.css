@@ -4,6 +4,17 @@ p { margin: 0; padding-left: 0.7rem; border-left: 3px solid var(--border); }
 .harm { border-color: var(--destructive); color: var(--destructive); }
 #forecast { font-style: italic; }
 
+/* On a small screen, its place is below the fold. */
+.refusal {
+  position: sticky;
+  bottom: 0.5rem;
+  padding: 0.45rem 0.6rem;
+  border: 0;
+  border-radius: 10px;
+  background: color-mix(in srgb, var(--destructive) 18%, var(--paper));
+  pointer-events: none;
+}
+
 .hint {
   display: flex;
   align-items: center;

@@ -1,9 +1,8 @@
-// What the last pump did, what the next one would do, and the foreman's advice.
+// What the last move did, what the next one would do, and the foreman's advice.
 import icons { Icon }
 import ./foreman { Advice }
 import ./game
-import ./move { can_make }
-import ./wording { order }
+import ./wording { count_of_moves, order }
 
 pub view Commentary() {
   <div class="commentary">
@@ -13,16 +12,20 @@ pub view Commentary() {
       } else if game.latest is some(latest) {
         <p id="report" class.harm={latest.does_harm()}>{latest.report()}</p>
       } else {
-        <p id="report">"Choose a jack to pump it, on the plan or under the house."</p>
+        <p id="report">"Choose a jack to {game.tool.purpose}, on the plan or under the house."</p>
       }
     </div>
+    if game.refusal is not none { return }
     if game.forecast is some(forecast) {
       <p id="forecast" class.harm={forecast.does_harm()}>{forecast.forecast()}</p>
-    } else if (game.aimed else game.refused) is some(jack)
-        and not can_make(game.attempt.house, :pump(jack)) {
-      <p id="forecast">"{game.shown.plan.name_of(jack)} won't go any higher."</p>
+    } else if game.obstacle is some(reason) {
+      <p id="forecast">{reason}</p>
     }
   </div>
+}
+
+pub view Refusal() {
+  if game.refusal is some(reason) { <p id="forecast" class="refusal" role="alert">{reason}</p> }
 }
 
 view Hint(advice: Advice) {
@@ -33,7 +36,7 @@ view Hint(advice: Advice) {
       :take_back(count) => {
         <span>"“I can't see three stars from here.”"</span>
         <button class="small" on.click={game.take_back_several(count)}>
-          "Take back {count.with_noun("pump", "pumps")}"
+          "Take back {count_of_moves(game.shown, count)}"
         </button>
       }
     }

@@ -7,11 +7,12 @@ import ./house { House }
 import ./job { Attempt, Job }
 import ./move { Move }
 import ./outcome { Outcome }
-import ./plan { Jack }
 import ./progress { Progress }
 import ./settle { Beat, Event }
 import ./sound
 import ./street
+import ./tool { Target, Tool, tool_for }
+import ./wording { why_not }
 
 // Only `:unsent` outlasts a browser that's killed. Earlier versions saved in `:local`, and what
 // they left there stands in until the first save.
@@ -32,11 +33,13 @@ tested claim @progress.has_saved(@attempt)
 // A move counts at once, but what it sets off is shown a beat at a time. This is the current beat.
 var playing: House? = none
 
-// The jack that the pointer or the keyboard's focus is on.
-pub var aimed: Jack? = none
+pub var tool = Tool.pump
 
-// A jack that just wouldn't go up. A finger never hovers, so this is how the page knows to say why.
-pub var refused: Jack? = none
+// What the pointer or the keyboard's focus is on.
+pub var aimed: Target? = none
+
+// Where a move was just refused. A finger never hovers, so this is how the page knows to say why.
+var refused: Target? = none
 
 // The foreman's advice, which is dropped as soon as the house changes.
 pub var advice: Advice? = none
@@ -49,11 +52,31 @@ pub live is_level = @playing is none and @attempt.house.is_level()
 pub live latest = @job.last_outcome(@attempt.moves)
 
 // There's no forecast while a move is playing out, since it wouldn't fit the numbers on the plan.
-pub live forecast: Outcome? = if @playing is none and not @is_level and @aimed is some(jack) {
-  Outcome.of(@attempt.house, :pump(jack))
+pub live forecast: Outcome? = if @playing is none and not @is_level and @aimed is some(target) {
+  Outcome.of(@attempt.house, move_at(target))
 } else {
   none
 }
+
+// Why the move that was just tried couldn't be made.
+pub live refusal: Text? = match @refused {
+  none => none
+  some(_) if @attempt.house.is_level() and @job.start.plan.has_cart() =>
+    "The house is level, so it takes no more moves."
+  some(target) => why_not(@attempt.house, move_at(target))
+}
+
+// Why the move that's aimed at won't be.
+pub live obstacle: Text? = if not @attempt.house.is_level() and @aimed is some(target) {
+  why_not(@attempt.house, move_at(target))
+} else {
+  none
+}
+
+pub fn move_at(target: Target) -> Move { @tool.move_at(@attempt.house, target) }
+
+// Whether a click here would do as the foreman says.
+pub fn is_advised(target: Target) -> Bool { @advice == :make(move_at(target)) }
 
 live house_in_address = router.query("house") else ""
 
@@ -64,6 +87,7 @@ task follow_address {
   restart on @house_in_address
 
   chosen = street.job_named(@house_in_address) else first_unsolved()
+  @tool = :pump
   open(chosen)
   if chosen.id != @house_in_address { router.replace("?house={chosen.id}") }
 }
@@ -96,17 +120,25 @@ fn note_change() {
   @saved.change(it => it.record(so_far))
 }
 
-pub fn aim(jack: Jack) { @aimed = jack }
-
-pub fn stop_aiming(jack: Jack) {
-  if @aimed == jack { @aimed = none }
-  if @refused == jack { @refused = none }
+pub fn pick_up(chosen: Tool) {
+  @tool = chosen
+  @refused = none
 }
 
-pub fn pump(jack: Jack) {
-  beats = make_and_record(:pump(jack))
+pub fn aim(target: Target) {
+  @aimed = target
+  @refused = none
+}
+
+pub fn stop_aiming(target: Target) {
+  if @aimed == target { @aimed = none }
+  if @refused == target { @refused = none }
+}
+
+pub fn work_on(target: Target) {
+  beats = make_and_record(move_at(target))
   if beats.is_empty() {
-    @refused = jack
+    @refused = target
     return
   }
 
@@ -169,4 +201,8 @@ pub fn take_back_several(count: Size) {
 
 pub fn start_over() { take_back_several(@attempt.moves.size) }
 
-pub fn ask_foreman() { @advice = advise(@job, @attempt.moves) }
+// He hands over the tool, so that a click on the jack that he points to does what he says.
+pub fn ask_foreman() {
+  @advice = advise(@job, @attempt.moves)
+  if @advice is some(:make(move)) and tool_for(move) is some(needed) { pick_up(needed) }
+}

@@ -1,6 +1,6 @@
 import test_tabs { BrowserTab, css, open_blank_tab, open_tab, wait }
 import time
-import ./player { heights, make, open_muted, pump, tally }
+import ./player { heights, make, open_muted, pump, stars_shown, tally }
 import ./street
 
 with test_tabs
@@ -8,8 +8,6 @@ with test_tabs
 const tilt_cottage_solution = "C1 C2 B1 B2 C1 C2"
 
 fn title(tab: BrowserTab) -> Text { tab.texts(css(".job h2")).join("") }
-
-fn stars_shown(tab: BrowserTab) -> Text? { tab.attribute(css(".verdict .stars"), "aria-label") }
 
 test "every house can be played to three stars, each leading to the next" {
   set_time_limit(2m)

@@ -4,17 +4,19 @@ import ./game
 import ./house { House }
 import ./plan { Jack }
 import ./pose { Pose, jack_height, notch }
+import ./tool { Target }
 
 // A footing can go on sinking, but its jack's name has to stay in sight.
 const deepest_drawn = 15.0
 
 pub view Jacks(house: House, pose: Pose) {
   <clipPath id="above-ground"><path d="M-60 -600 h120 V0 a60 9 0 0 1 -120 0 z"/></clipPath>
-  for jack, load in house.loads() key jack { <JackOnSoil pose={pose} jack={jack} load={load}/> }
+  for jack, load in house.loads() key jack { <JackOnSoil house={house} pose={pose} jack={jack} load={load}/> }
 }
 
-view JackOnSoil(pose: Pose, jack: Jack, load: Int) {
+view JackOnSoil(house: House, pose: Pose, jack: Jack, load: Int) {
   plan = pose.plan
+  target = Target.jack(jack)
   ground = pose.ground_under(jack)
   post_top = pose.floor_above(jack).y - ground.y
   ram_top = 10.0 - jack_height - pose.heights[jack] * notch
@@ -24,14 +26,14 @@ view JackOnSoil(pose: Pose, jack: Jack, load: Int) {
   <g
     id="footing-{jack}"
     class="footing {plan.soil_under(jack).name}"
-    class.overloaded={load > plan.strengths[jack]}
+    class.overloaded={load > house.strength(jack)}
     transform="translate({ground.pair()})"
     role="presentation"
-    class.advised={game.advice == :make(:pump(jack))}
-    class.aimed={game.aimed == jack}
-    on.click={game.pump(jack)}
-    on.pointerenter={game.aim(jack)}
-    on.pointerleave={game.stop_aiming(jack)}
+    class.advised={game.is_advised(target)}
+    class.aimed={game.aimed == target}
+    on.click={game.work_on(target)}
+    on.pointerenter={game.aim(target)}
+    on.pointerleave={game.stop_aiming(target)}
   >
     <rect class="reach" x="-34" y="-70" width="68" height="100"/>
     <ellipse class="soil" rx="44" ry="15"/>
@@ -55,6 +57,6 @@ view JackOnSoil(pose: Pose, jack: Jack, load: Int) {
       />
     }
     <rect class="tag" x="-27" y="9" width="54" height="19" rx="9.5"/>
-    <text class="load" y="23">"{load}/{plan.strengths[jack]}"</text>
+    <text class="load" y="23">"{load}/{house.strength(jack)}"</text>
   </g>
 }

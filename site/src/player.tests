@@ -1,6 +1,7 @@
 // What page tests do and read, over and over.
 import test_tabs { BrowserTab, css, open_blank_tab, open_tab, wait }
 import ./move { Move }
+import ./tool { tool_for }
 
 // The simulated browser has no sound, so a test that makes any has to move to Chromium, which is
 // far slower. Most tests start here for that reason.
@@ -26,10 +27,29 @@ pub fn pump(tab: BrowserTab, names: Str) {
 
 // Makes a move on the plan, without waiting.
 pub fn make(tab: BrowserTab, move: Move) {
-  tab.click(css("#jack-{move.pumped_jack() else panic("the page has only pumps")}"))
+  if tab.count(css(".kit")) > 0 and tool_for(move) is some(needed) { tab.click(needed.label) }
+  match move {
+    :pump(jack) | :let_down(jack) | :crib(jack) => tab.click(css("#jack-{jack}"))
+    :chock(piece) | :unchock(piece) => tab.click(css("#piece-{piece}"))
+  }
 }
 
 pub fn heights(tab: BrowserTab) -> Text { tab.texts(css(".jack .height")).join(" ") }
 
 // The figures above the plan, from left to right.
 pub fn tally(tab: BrowserTab) -> Text { tab.texts(css(".tally dd")).join(" ") }
+
+// Clicks each of these, as in "Let down, Let A1 down", and waits for the house to come to rest.
+pub fn click_each(tab: BrowserTab, labels: Str) {
+  for label in labels.split_text(", ") { tab.click(label) }
+  wait(4s)
+}
+
+pub fn text_of(tab: BrowserTab, selector: Str) -> Text { tab.texts(css(selector)).join(" ") }
+
+// The loads on the plan, without the strengths.
+pub fn loads(tab: BrowserTab) -> Text {
+  tab.texts(css(".jack .load")).map(marked => Text(marked.cut('/').0)).join(" ")
+}
+
+pub fn stars_shown(tab: BrowserTab) -> Text? { tab.attribute(css(".verdict .stars"), "aria-label") }

@@ -2,6 +2,7 @@
 import time
 import ./builder
 import ./job { Job }
+import ./quarry
 import ./survey { Survey }
 
 pub const jobs: List<Job> = surveys.map(survey => survey.job())
@@ -19,7 +20,7 @@ pub fn job_named(id: Str) -> Job? {
     return builder.build(plot, "plot-{plot}", "Plot {plot}", brief)
   }
 
-  jobs.first_where(job => job.id == id)
+  (jobs + quarry.jobs).first_where(job => job.id == id)
 }
 
 pub fn job_after(id: Str) -> Job? {

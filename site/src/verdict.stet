@@ -3,9 +3,11 @@ import icons { Icon }
 import ./game
 import ./stars { StarRow }
 import ./street
+import ./wording { count_of_moves }
 
 pub view Verdict(on.browse) {
-  (pumps, par) = (game.attempt.moves.size, game.job.par())
+  par = game.job.par()
+  moves = count_of_moves(game.attempt.house, game.attempt.moves.size)
   stars = game.attempt.stars(par)
   cracks = game.attempt.house.crack_count()
   next = street.job_after(game.job.id)
@@ -14,8 +16,8 @@ pub view Verdict(on.browse) {
     <header><h3>"Dead level!"</h3><StarRow stars={stars}/></header>
     <p>
       match stars {
-        3 => "It took {pumps} pumps, and the plaster is whole. The owners are delighted."
-        2 => "The plaster is whole, but it took {pumps} pumps. Do it in {par} for the third star."
+        3 => "It took {moves}, and the plaster is whole. The owners are delighted."
+        2 => "The plaster is whole, but it took {moves}. Do it in {par} for the third star."
         else => "But {cracks.with_noun("wall is", "walls are")} cracked. Keep the plaster whole for a second star."
       }
     </p>

@@ -1,6 +1,6 @@
 // The words for each move.
 import ./house { House }
-import ./move { Move }
+import ./move { Move, can_make }
 
 // What to tell the crew, as in "let A1 down".
 pub fn order(house: House, move: Move) -> Text {
@@ -26,6 +26,23 @@ pub fn deed(house: House, move: Move) -> Text {
   }
 }
 
+// Why the house can't take this move, if it can't.
+pub fn why_not(house: House, move: Move) -> Text? {
+  claim (result is none) == can_make(house, move)
+
+  if can_make(house, move) { return none }
+  name = capitalized(subject(house, move))
+  match move {
+    :pump(_) => "{name} won't go any higher."
+    :let_down(_) => "{name} won't go any lower."
+    :crib(jack) if house.cribs[jack] => "{name} already has a crib."
+    :crib(_) => "There's no crib on the cart."
+    :chock(piece) if house.chocks[piece] => "{name} is already chocked."
+    :chock(_) => "There's no chock on the cart."
+    :unchock(_) => "{name} isn't chocked."
+  }
+}
+
 fn subject(house: House, move: Move) -> Text {
   match move {
     :pump(jack) | :let_down(jack) | :crib(jack) => house.plan.name_of(jack)
@@ -34,3 +51,8 @@ fn subject(house: House, move: Move) -> Text {
 }
 
 pub fn capitalized(words: Str) -> Text { "{words[..1].upper_ascii()}{words[1..]}" }
+
+// As in "2 moves". A house with no cart has only pumps to count.
+pub fn count_of_moves(house: House, count: Int) -> Text {
+  if house.plan.has_cart() { count.with_noun("move", "moves") } else { count.with_noun("pump", "pumps") }
+}
