@@ -19,7 +19,7 @@ pub view Cutaway(house: House, pose: Pose, paint: Paint, is_finished: Bool) {
     viewBox={pose.frame()}
     preserveAspectRatio="xMidYMax meet"
     role="img"
-    aria-label="A cutaway of the house, which is {if house.is_level() { "level" } else { "crooked" }}"
+    aria-label={described(house)}
   >
     <defs><WallPatterns/><RoofPatterns/></defs>
     <Scenery pose={pose}/>
@@ -37,13 +37,27 @@ pub view Cutaway(house: House, pose: Pose, paint: Paint, is_finished: Bool) {
         // A room's furniture comes just after its left wall, and so behind its other two.
         if not wall.runs_across()
             and plan.pieces.find_where(piece => piece.jacks[0] == wall.from) is some(piece) {
-          <PieceOnFloor pose={pose} index={piece}/>
+          <PieceOnFloor house={house} pose={pose} index={piece}/>
         }
       }
       <Tiles pose={pose}/>
       if is_finished { <Housewarming pose={pose}/> }
     </g>
   </svg>
+}
+
+fn described(house: House) -> Text {
+  var words =
+    "A cutaway of the house, which is {if house.is_level() { "level" } else { "crooked" }}"
+  for index, piece in house.plan.pieces {
+    if house.chocks[index] { words.add(", with the {piece.kind.label} chocked") }
+  }
+
+  for jack, is_cribbed in house.cribs {
+    if is_cribbed { words.add(", with a crib under {house.plan.name_of(jack)}") }
+  }
+
+  words
 }
 
 view Floor(pose: Pose, back_left: Jack) {

@@ -1,5 +1,5 @@
 import test_tabs { BrowserTab, css, wait }
-import ./player { heights, open_muted, pump }
+import ./player { click_each, heights, open_muted, pump }
 
 with test_tabs
 
@@ -90,4 +90,39 @@ test "the flags come out only when the house is level" {
   expect tab.count(css(".housewarming, .smoke")) == 0
   pump(tab, "C2")
   expect tab.count(css(".housewarming")) == 1
+}
+
+test "a jack that's let down is drawn shorter, on a footing that hasn't moved" {
+  tab = open_muted("/?house=high-corner")
+  tab.click("Let down")
+  tab.click(css("#footing-0"))
+  always(
+    () => tab.attribute(css("#footing-0 .pump"), "transform") == "translate(0 0)",
+    () => wait(2s),
+  )
+  expect tab.attribute(css("#footing-0 .ram"), "d") == "M0 -87 V-10"
+}
+
+test "furniture in the cutaway can be chocked and freed, and its chock is drawn and named" {
+  tab = open_muted("/?house=runaway-piano")
+  tab.click(css(".piano"))
+  expect tab.count(css(".piano .chock")) == 1
+  expect tab.attribute(css(".cutaway"), "aria-label")
+    == "A cutaway of the house, which is crooked, with the piano chocked"
+  tab.click(css(".piano"))
+  expect tab.count(css(".chock")) == 0
+}
+
+test "furniture does nothing where there's no cart" {
+  tab = open_muted("/")
+  tab.click(css(".bookcase"))
+  expect tab.count(css("#forecast, .aimed")) == 0
+}
+
+test "a crib is drawn under its footing, and named" {
+  tab = open_muted("/?house=soft-corner")
+  click_each(tab, "Crib, Crib A2")
+  expect tab.count(css(".footing .crib")) == 1 and tab.count(css("#footing-3 .crib")) == 1
+  expect tab.attribute(css(".cutaway"), "aria-label")
+    == "A cutaway of the house, which is crooked, with a crib under A2"
 }

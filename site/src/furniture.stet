@@ -1,16 +1,28 @@
-// The furniture in the cutaway. Each piece is drawn with its castors at the origin.
+// The furniture in the cutaway. Each piece is drawn with its castors at the origin. Where
+// there's a cart it can be clicked, as it can on the plan.
+import ./game
+import ./house { House }
 import ./pose { Point, Pose, matrix }
+import ./tool { Target }
 
-pub view PieceOnFloor(pose: Pose, index: Size) {
+pub view PieceOnFloor(house: House, pose: Pose, index: Size) {
   kind = pose.plan.pieces[index].kind
   place = pose.places[index]
   foot = pose.floor_at(place.x, place.y)
   along = pose.floor_at(place.x + 0.1, place.y) - foot
   tilt = along.y / along.x
+  target = Target.piece(index)
 
   <g
     class="furniture {kind.name}"
     transform={matrix(foot, Point { x: 1.0, y: tilt }, Point { x: -tilt, y: 1.0 })}
+    role="presentation"
+    class.in-play={house.plan.has_cart()}
+    class.advised={game.is_advised(target)}
+    class.aimed={game.aimed == target}
+    on.click={if house.plan.has_cart() { game.work_on(target) }}
+    on.pointerenter={if house.plan.has_cart() { game.aim(target) }}
+    on.pointerleave={game.stop_aiming(target)}
   >
     <ellipse class="shadow" rx="36" ry="6"/>
     match kind {
@@ -25,6 +37,9 @@ pub view PieceOnFloor(pose: Pose, index: Size) {
         <path class="spoke" d="M-3 0 h6"/>
       </g>
     }
+
+    // The wedges are tall enough to show over the wall in front of them.
+    if house.chocks[index] { <path class="chock" d="M-25 2 v-36 l-31 36 z M25 2 v-36 l31 36 z"/> }
   </g>
 }
 

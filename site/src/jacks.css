@@ -7,6 +7,7 @@
 .soil { fill: var(--soil); stroke: #00000030; stroke-width: 2; transition: stroke 120ms; }
 .mud { fill: var(--soil); stroke: #00000055; }
 .post { fill: #b98a55; }
+.crib { fill: #f0bd72; }
 .ram { stroke: #dfe5ea; stroke-width: 11; stroke-linecap: butt; }
 .notches { stroke: #55616c; stroke-width: 11; stroke-linecap: butt; }
 .cap, .pad { fill: #5c6670; }

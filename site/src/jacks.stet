@@ -37,6 +37,7 @@ view JackOnSoil(house: House, pose: Pose, jack: Jack, load: Int) {
   >
     <rect class="reach" x="-34" y="-70" width="68" height="100"/>
     <ellipse class="soil" rx="44" ry="15"/>
+    if house.cribs[jack] { <Crib/> }
     <path class="post" d="M-8 {post_top + 4.0} h16 V{ram_top} h-16 z"/>
     <path class="ram" d="M0 {ram_top} V-10"/>
     <path class="notches" d="M0 {ram_top} V-10" stroke-dasharray="2 {notch - 2.0}"/>
@@ -58,5 +59,13 @@ view JackOnSoil(house: House, pose: Pose, jack: Jack, load: Int) {
     }
     <rect class="tag" x="-27" y="9" width="54" height="19" rx="9.5"/>
     <text class="load" y="23">"{load}/{house.strength(jack)}"</text>
+  </g>
+}
+
+// Two courses of timber, laid crosswise.
+view Crib() {
+  <g class="crib">
+    for x in [-42, -28, 16, 30] { <rect x={x} y="3" width="12" height="11" rx="2"/> }
+    <rect x="-47" y="-7" width="94" height="11" rx="2"/>
   </g>
 }
