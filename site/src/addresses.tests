@@ -26,7 +26,7 @@ fn described(job: Job) -> Text {
     jacks.join(", "),
     walls.join(", "),
     pieces.join(", "),
-  ].join("\n")
+  ].join("\n") + if plan.cart is some(cart) { "\ncart of {cart.chocks}, {cart.cribs}" } else { "" }
 }
 
 fn house_at(id: Str) -> Text {
@@ -73,6 +73,11 @@ test "a hundred days, and the first and last that can be named, keep their house
 test "the twelve on the street keep their ids and their houses" {
   ids = "tilt-cottage plasterers-pride bog-end piano-teachers bath-house long-gallery organists-hut misers-rest four-square sinkhole-villa old-bank crooked-manor"
   expect fingerprint(ids.words().list().map(id => Text(id))) == "0eb0f7779df6efd6"
+}
+
+test "the eight on Quarry Road keep their ids and their houses" {
+  ids = "high-corner runaway-piano soft-corner belt-and-braces sawyers-row one-step-back powder-store quarrymasters"
+  expect fingerprint(ids.words().list().map(id => Text(id))) == "aad032c3b1bf6dfe"
 }
 
 // The tests above run as native code, and the page as JavaScript, whose own numbers stop at 2^53.

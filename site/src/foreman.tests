@@ -1,5 +1,5 @@
 import random
-import ./helpers { open_moves }
+import ./helpers { can_level, open_moves }
 import ./job { Attempt }
 import ./quarry
 import ./street
@@ -26,6 +26,11 @@ fn expect_three_stars_by_hints(job: Job, choices: [u8]) {
     attempt.make(moves.get(Int(choice) % max(1, moves.size)) else break)
   }
 
+  expect_three_stars_from(job, attempt)
+}
+
+fn expect_three_stars_from(job: Job, so_far: Attempt) {
+  var attempt = copy so_far
   if attempt.house.is_level() { return }
 
   if advise(job, attempt.moves) is some(:take_back(count)) { attempt = attempt.earlier(count) }
@@ -132,12 +137,41 @@ fn expect_exact_advice(job: Job, attempt: Attempt, edit known: Map<(House, Int),
 }
 
 // Crooked Manor, the twelfth, has too many positions. Plot 319 has a dead end that differs from a
-// way to win only in where the furniture is.
-const searched: List<Job> = street.jobs[..11].list() + [job_named("plot-319")] + quarry.jobs
+// way to win only in where the furniture is. Quarry Road's later houses have too many, too.
+const searched: List<Job> = street.jobs[..11].list() + [job_named("plot-319")] + quarry.jobs[..3]
 
 test "in every position, he names a move that leads to three stars, unless there's none" {
   set_time_limit(3m)
   job = searched[each(0..searched.size)]
   var known = Map<(House, Int), Bool>()
   expect expect_exact_advice(job, job.replay([]), edit known)
+}
+
+// Plays the solution with two of its moves swapped, or with one changed, and so strays at any
+// point.
+fn astray(job: Job, edit rng: random.Rng) -> Attempt {
+  var moves = copy job.solution
+  at = rng.below(moves.size)
+  if rng.chance(0.5) {
+    moves.swap(at, rng.below(moves.size))
+  } else {
+    moves[at] = rng.choice(open_moves(job.replay(moves[..at]).house)) else panic("no move")
+  }
+
+  job.replay(moves[..moves.size - 1])
+}
+
+test "on Quarry Road, he never takes back a move that could have been kept" {
+  set_time_limit(3m)
+  job = quarry.jobs[each(0..quarry.jobs.size)]
+  var rng = random.new(1)
+  for _ in 0..30 {
+    attempt = astray(job, edit rng)
+    if advise(job, attempt.moves) is some(:take_back(count)) {
+      earlier = attempt.earlier(count - 1)
+      expect not can_level(earlier.house, job.par() - earlier.moves.size, _ => true)
+    }
+
+    expect_three_stars_from(job, attempt)
+  }
 }

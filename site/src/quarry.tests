@@ -29,3 +29,13 @@ test "a jack that's let down can crack a wall, and sink the footing beside it" {
   expect job.last_outcome(attempt.moves)?.report()
     == "B2 is let down a notch, wall B1–B2 cracks and A2 sinks 1 notch under 7 tonnes."
 }
+
+test "three houses need both a chock and a crib for three stars" {
+  set_time_limit(3m)
+  needing_both = jobs.filter(job => {
+    not can_level(job.start, job.par(), move => move is not :chock(_))
+      and not can_level(job.start, job.par(), move => move is not :crib(_))
+  })
+
+  expect needing_both.map(job => job.id) == ["belt-and-braces", "powder-store", "quarrymasters"]
+}
