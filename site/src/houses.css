@@ -1,6 +1,7 @@
 .picker { width: min(46rem, 100vw - 1.5rem); max-width: none; }
 
 header { display: flex; align-items: center; gap: 0.75rem; margin-bottom: 0.75rem; }
+.more + header { margin-top: 1.2rem; }
 header h2 { margin: 0 auto 0 0; font-size: 1.4rem; }
 header p { margin: 0; color: var(--muted-foreground); }
 

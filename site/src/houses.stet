@@ -4,27 +4,23 @@ import time
 import widgets/dialog
 import ./game
 import ./job { Job }
+import ./quarry
 import ./stars { StarRow }
 import ./street
 
 pub view HousePicker(on.close) {
   var today = time.date(Clock.now() + 1m * Window.utc_offset_minutes())
   var plot = 1 + Random.below(9999)
-  live earned = street.jobs.sum(job => Int(game.progress.stars_for(job.id)))
 
   <dialog.Dialog class="picker" aria-label="Houses" on.close={on.close()}>
     <header>
       <h2>"Crooked Lane"</h2>
-      <p id="earned">"{@earned} of {3 * street.jobs.size} stars"</p>
+      <p id="earned">{earned_in(street.crooked_lane)}</p>
       <button class="ghost icon" aria-label="Close" on.click={on.close()}>
         <Icon name={icons.x}/>
       </button>
     </header>
-    <nav class="lane">
-      for index, job in street.jobs key job.id {
-        <Lot job={job} number={index + 1} on.choose={on.close()}/>
-      }
-    </nav>
+    <Lane name="Crooked Lane" jobs={street.crooked_lane} on.choose={on.close()}/>
     <div class="more">
       <a class="button" href="?house={@today}" on.click={on.close()}>
         <Icon name={icons.calendar}/>"House of the day"
@@ -34,7 +30,24 @@ pub view HousePicker(on.close) {
         <Icon name={icons.dices}/>"A house at random"
       </a>
     </div>
+    <header>
+      <h2>"Quarry Road"</h2>
+      <p id="earned-on-quarry-road">{earned_in(quarry.jobs)}</p>
+    </header>
+    <Lane name="Quarry Road" jobs={quarry.jobs} on.choose={on.close()}/>
   </dialog.Dialog>
+}
+
+fn earned_in(jobs: [Job]) -> Text {
+  "{jobs.sum(job => Int(game.progress.stars_for(job.id)))} of {3 * jobs.size} stars"
+}
+
+view Lane(name: Str, jobs: [Job], on.choose) {
+  <nav class="lane" aria-label={name}>
+    for index, job in jobs key job.id {
+      <Lot job={job} number={index + 1} on.choose={on.choose()}/>
+    }
+  </nav>
 }
 
 // A house on the lane leans until it's been straightened.

@@ -1,6 +1,6 @@
 import test_tabs { BrowserTab, css, open_blank_tab, open_tab, wait }
 import time
-import ./player { heights, make, open_muted, pump, stars_shown, tally }
+import ./player { click_each, heights, make, open_muted, pump, stars_shown, tally }
 import ./street
 
 with test_tabs
@@ -10,7 +10,7 @@ const tilt_cottage_solution = "C1 C2 B1 B2 C1 C2"
 fn title(tab: BrowserTab) -> Text { tab.texts(css(".job h2")).join("") }
 
 test "every house can be played to three stars, each leading to the next" {
-  set_time_limit(2m)
+  set_time_limit(3m)
   tab = open_muted("/")
   tab.set_frame_rate(5)
   for job in street.jobs {
@@ -18,10 +18,11 @@ test "every house can be played to three stars, each leading to the next" {
     for move in job.solution { make(tab, move) }
     wait(4s)
     expect stars_shown(tab) == "3 of 3 stars" and tab.count(css(".door.stuck")) == 0
-    tab.click(if job.id == "crooked-manor" { "Choose another house" } else { "Next house" })
+    tab.click(if job.id == "quarrymasters" { "Choose another house" } else { "Next house" })
   }
 
   expect tab.texts(css("#earned")) == ["36 of 36 stars"]
+  expect tab.texts(css("#earned-on-quarry-road")) == ["24 of 24 stars"]
 }
 
 test "going over par earns two stars, a crack one, and the best result is kept" {
@@ -93,6 +94,29 @@ test "with no house named, or an unknown one, the page opens at the first that i
   pump(tab, tilt_cottage_solution)
   tab.visit("/")
   expect title(tab) == "The Plasterer's Pride"
+}
+
+test "the front page goes on to Quarry Road once every house on Crooked Lane has a star" {
+  (starred, id) =
+    each((11, "crooked-manor"), (12, "high-corner"), (14, "soft-corner"), (20, "tilt-cottage"))
+  stars = street.jobs[..starred].map(job => "\"{job.id}\":1").join(",")
+  tab = open_muted("/")
+  tab.store(:unsent, "progress", "\{\"stars\":\{{stars}}}")
+  tab.visit("/")
+  expect tab.address() == "/?house={id}"
+}
+
+test "no house on Quarry Road is locked, and its stars are counted apart" {
+  tab = open_muted("/")
+  tab.click("Houses")
+  expect tab.count(css(`[aria-label="Quarry Road"] a`)) == 8
+  tab.click("One Step Back, 0 stars")
+  click_each(
+    tab,
+    "Let down, Let A2 down, Pump, Pump B2, Pump A2, Chock the piano, Pump A2, Pump B2",
+  )
+  tab.click("Houses")
+  expect tab.texts(css(".picker header p")) == ["0 of 36 stars", "3 of 24 stars"]
 }
 
 test "a house that was opened from the front page is still there after a reload, or Back" {

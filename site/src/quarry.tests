@@ -1,10 +1,8 @@
 import ./helpers { can_level, expect_sound }
 
-test "every house starts crooked, whole and at rest, and its solution earns three stars" {
-  for job in jobs {
-    expect_sound(job)
-    expect job.start.plan.has_cart()
-  }
+test "there are eight houses, each sound and with a cart" {
+  expect jobs.size == 8 and jobs.all(job => job.start.plan.has_cart())
+  for job in jobs { expect_sound(job) }
 }
 
 test "par is the fewest moves that level each house without a crack" {

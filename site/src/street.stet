@@ -1,13 +1,16 @@
-// The twelve houses on the street, from the easiest to the hardest, and those that are made up.
+// The twelve houses on Crooked Lane, from the easiest to the hardest, and the way to any other.
 import time
 import ./builder
 import ./job { Job }
 import ./quarry
 import ./survey { Survey }
 
-pub const jobs: List<Job> = surveys.map(survey => survey.job())
+pub const crooked_lane: List<Job> = surveys.map(survey => survey.job())
 
-// An id is a house on the street, a day such as "2027-01-08", or a plot such as "plot-12".
+// Both streets, in the order that they're played.
+pub const jobs: List<Job> = crooked_lane + quarry.jobs
+
+// An id is a house on a street, a day such as "2027-01-08", or a plot such as "plot-12".
 pub fn job_named(id: Str) -> Job? {
   if time.Date.parse(id) is some(day) {
     brief = "Everyone gets the same house on the same day, and there's a way to level it in par."
@@ -20,7 +23,7 @@ pub fn job_named(id: Str) -> Job? {
     return builder.build(plot, "plot-{plot}", "Plot {plot}", brief)
   }
 
-  (jobs + quarry.jobs).first_where(job => job.id == id)
+  jobs.first_where(job => job.id == id)
 }
 
 pub fn job_after(id: Str) -> Job? {

@@ -7,7 +7,7 @@ test "every house starts crooked, whole and at rest, and its solution earns thre
   for job in jobs { expect_sound(job) }
 }
 
-test "no two houses share an id" { expect Set.of(jobs.map(job => job.id)).size == 12 }
+test "no two houses share an id" { expect Set.of(jobs.map(job => job.id)).size == 20 }
 
 // Tries every sequence of pumps that cracks nothing, shortest first.
 fn fewest_pumps(start: House) -> Int {
@@ -33,9 +33,9 @@ fn fewest_pumps(start: House) -> Int {
   pumps
 }
 
-test "par is the fewest pumps that level each house without a crack" {
+test "par is the fewest pumps that level each house on Crooked Lane without a crack" {
   set_time_limit(5m)
-  for job in jobs { expect fewest_pumps(job.start) == job.par() }
+  for job in crooked_lane { expect fewest_pumps(job.start) == job.par() }
 }
 
 test "days and plots have houses, and ids that are neither don't" {
