@@ -62,6 +62,12 @@ test "the first hundred plots, and others up to the largest, keep their houses" 
     == "be79d54af1b5a4c5"
 }
 
+test "the first hundred yards, and others up to the largest, keep their houses" {
+  set_time_limit(2m)
+  numbers = List.filled_by(100, index => index + 1) + [0, 9999, 9007199254740993, Int.max_value()]
+  expect fingerprint(numbers.map(number => "yard-{number}")) == "a470fe40e828f46e"
+}
+
 test "a hundred days, and the first and last that can be named, keep their houses" {
   set_time_limit(2m)
   first = time.Date.parse("2027-01-01") else panic("not a date")
@@ -82,7 +88,7 @@ test "the eight on Quarry Road keep their ids and their houses" {
 
 // The tests above run as native code, and the page as JavaScript, whose own numbers stop at 2^53.
 test "the page builds the same houses" with test_tabs {
-  for id in ["plot-1", "2027-01-08", "plot-9007199254740993"] {
+  for id in ["plot-1", "2027-01-08", "plot-9007199254740993", "yard-1", "yard-9007199254740993"] {
     job = street.job_named(id) else panic("there's no house {id}")
     (start, plan) = (job.start, job.start.plan)
     loads = start.loads()

@@ -12,7 +12,7 @@ const drafts_per_house = 24
 const trials_per_draft = 12
 
 // While an order of pumps is rehearsed, this is every strength and every limit.
-const unbreakable = 99
+pub const unbreakable = 99
 
 data Draft { start: House, solution: List<Jack> }
 
@@ -58,7 +58,7 @@ fn draft(edit rng: Rng, columns: Size, rows: Size) -> Draft {
   Draft { start: House.new(weakened(edit rng, sturdy, rehearsal), heights, corners), solution }
 }
 
-fn furnish(edit rng: Rng, columns: Size, rows: Size) -> List<Piece> {
+pub fn furnish(edit rng: Rng, columns: Size, rows: Size) -> List<Piece> {
   var rooms = List<Jack>()
   for jack in 0..columns * (rows - 1) {
     if jack % columns < columns - 1 { rooms.push(jack) }
@@ -69,7 +69,7 @@ fn furnish(edit rng: Rng, columns: Size, rows: Size) -> List<Piece> {
   List.filled_by(kinds.size, i => Piece { kind: kinds[i], jacks: room_jacks(rooms[i], columns) })
 }
 
-fn starting_corner(piece: Piece, heights: [Height]) -> Corner {
+pub fn starting_corner(piece: Piece, heights: [Height]) -> Corner {
   [0, 1, 2, 3].min_by(corner => heights[piece.jacks[corner]]) else panic("a room has corners")
 }
 

@@ -30,6 +30,12 @@ pub fn advise(job: Job, moves: [Move]) -> Advice? {
   panic("a job's solution works from its start")
 }
 
+// Whether fewer moves than par can level a house that has a cart, without a crack.
+pub fn can_beat_par(job: Job) -> Bool {
+  var search = Search(job)
+  search.first_move(job.start, job.par() - 1) is not none
+}
+
 type Search {
   // The heights at which he looks to finish.
   finishes: List<Height>,

@@ -66,6 +66,11 @@ test "his advice earns three stars in a made-up house too" (plot: u16, choices: 
   expect_three_stars_by_hints(job_named("plot-{plot}"), choices)
 }
 
+test "his advice earns three stars in a yard too" (number: u16, choices: [u8]) {
+  set_time_limit(2m)
+  expect_three_stars_by_hints(job_named("yard-{number}"), choices)
+}
+
 // Whether any `allowed` pumps or fewer level the house without a crack, at `finish` or higher.
 fn can_finish(start: House, allowed: Int, finish: Height) -> Bool {
   var houses = Set.of([start])
@@ -161,9 +166,10 @@ fn astray(job: Job, edit rng: random.Rng) -> Attempt {
   job.replay(moves[..moves.size - 1])
 }
 
-test "on Quarry Road, he never takes back a move that could have been kept" {
+test "where there's a cart, he never takes back a move that could have been kept" {
   set_time_limit(3m)
-  job = quarry.jobs[each(0..quarry.jobs.size)]
+  jobs = quarry.jobs + List.filled_by(8, index => job_named("yard-{index + 1}"))
+  job = jobs[each(0..jobs.size)]
   var rng = random.new(1)
   for _ in 0..30 {
     attempt = astray(job, edit rng)

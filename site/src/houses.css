@@ -28,5 +28,5 @@ header p { margin: 0; color: var(--muted-foreground); }
 .lawn { fill: #7fae63; stroke: none; }
 text { fill: #46301f; stroke: none; font: 700 18px var(--font-heading); text-anchor: middle; }
 
-.more { display: flex; flex-wrap: wrap; gap: 0.5rem; margin-top: 0.9rem; }
-.more a { flex: 1; }
+.more, .yards { display: flex; flex-wrap: wrap; gap: 0.5rem; margin-top: 0.9rem; }
+.more a, .yards a { flex: 1; }

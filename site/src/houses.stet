@@ -10,7 +10,7 @@ import ./street
 
 pub view HousePicker(on.close) {
   var today = time.date(Clock.now() + 1m * Window.utc_offset_minutes())
-  var plot = 1 + Random.below(9999)
+  var number = 1 + Random.below(9999)
 
   <dialog.Dialog class="picker" aria-label="Houses" on.close={on.close()}>
     <header>
@@ -26,7 +26,7 @@ pub view HousePicker(on.close) {
         <Icon name={icons.calendar}/>"House of the day"
         <StarRow stars={game.progress.stars_for("{@today}")}/>
       </a>
-      <a class="button" href="?house=plot-{@plot}" on.click={on.close()}>
+      <a class="button" href="?house=plot-{@number}" on.click={on.close()}>
         <Icon name={icons.dices}/>"A house at random"
       </a>
     </div>
@@ -35,6 +35,11 @@ pub view HousePicker(on.close) {
       <p id="earned-on-quarry-road">{earned_in(quarry.jobs)}</p>
     </header>
     <Lane name="Quarry Road" jobs={quarry.jobs} on.choose={on.close()}/>
+    <div class="yards">
+      <a class="button" href="?house=yard-{@number}" on.click={on.close()}>
+        <Icon name={icons.dices}/>"A house with a cart, at random"
+      </a>
+    </div>
   </dialog.Dialog>
 }
 

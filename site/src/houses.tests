@@ -181,9 +181,23 @@ test "a house at random is the same house for a friend who opens its address" {
   expect friend.texts(css(".jack")) == tab.texts(css(".jack"))
 }
 
+test "a house with a cart, at random, can be played from its hints" {
+  tab = open_muted("/")
+  click_each(tab, "Houses")
+  tab.click("A house with a cart, at random")
+  expect tab.address().starts_with("/?house=yard-") and title(tab).starts_with("Yard ")
+  while not tab.is_visible("Dead level!") {
+    tab.click("Hint")
+    tab.click(css("button.advised"))
+    wait(4s)
+  }
+
+  expect stars_shown(tab) == "3 of 3 stars" and tab.count(css(".chocked, .crib")) > 0
+}
+
 test "clicking, typing and reloading at random never breaks the page" {
   set_time_limit(5m)
-  tab = open_muted("/?house=sinkhole-villa")
+  tab = open_muted("/?house={each("sinkhole-villa", "powder-store")}")
   tab.set_frame_rate(4)
   tab.run_random_steps(150)
 }

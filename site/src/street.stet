@@ -4,13 +4,15 @@ import ./builder
 import ./job { Job }
 import ./quarry
 import ./survey { Survey }
+import ./yard
 
 pub const crooked_lane: List<Job> = surveys.map(survey => survey.job())
 
 // Both streets, in the order that they're played.
 pub const jobs: List<Job> = crooked_lane + quarry.jobs
 
-// An id is a house on a street, a day such as "2027-01-08", or a plot such as "plot-12".
+// An id is a house on a street, a day such as "2027-01-08", a plot such as "plot-12", or a yard
+// such as "yard-12".
 pub fn job_named(id: Str) -> Job? {
   if time.Date.parse(id) is some(day) {
     brief = "Everyone gets the same house on the same day, and there's a way to level it in par."
@@ -21,6 +23,12 @@ pub fn job_named(id: Str) -> Job? {
     plot = try digits.parse_digits(10)
     brief = "There's a way to level this house in par. Send its address to a friend to share it."
     return builder.build(plot, "plot-{plot}", "Plot {plot}", brief)
+  }
+
+  if id.strip_prefix("yard-") is some(digits) {
+    number = try digits.parse_digits(10)
+    brief = "There's a way to level this house in par, with help from the cart. Send its address to a friend to share it."
+    return yard.build(number, "yard-{number}", "Yard {number}", brief)
   }
 
   jobs.first_where(job => job.id == id)

@@ -38,11 +38,15 @@ test "par is the fewest pumps that level each house on Crooked Lane without a cr
   for job in crooked_lane { expect fewest_pumps(job.start) == job.par() }
 }
 
-test "days and plots have houses, and ids that are neither don't" {
+test "days, plots and yards have houses, and other ids don't" {
   expect job_named("2027-01-08")?.title == "The House of 2027-01-08"
   expect job_named("2027-01-08")?.start != job_named("2027-01-09")?.start
   expect job_named("plot-007")?.id == "plot-7"
-  for id in ["", "plot-", "plot--1", "plot-99999999999999999999", "2027-02-30"] {
+  expect job_named("yard-007")?.id == "yard-7"
+  for id in [
+    "", "yard-", "yard--1", "yard-99999999999999999999", "plot-", "plot--1",
+    "plot-99999999999999999999", "2027-02-30",
+  ] {
     expect job_named(id) is none
   }
 }
