@@ -2,6 +2,7 @@
 
 header { display: flex; align-items: center; justify-content: space-between; }
 h2 { margin: 0; font-size: 1.4rem; }
+h3 { margin: 0 0 0.3rem; font-size: 1.15rem; }
 p { margin: 0; }
 
 ul { display: grid; gap: 0.6rem; margin: 0.8rem 0; padding: 0; }

@@ -30,9 +30,24 @@ pub view Help(on.close) {
         "The first is for a level house, the second for doing it without a crack, and the third for keeping to par as well."
       </Rule>
     </ul>
+    <h3>"On Quarry Road"</h3>
+    <p>
+      "A house with a cart has more moves. Pick Pump, Let down or Crib above the plan, and then a jack. Each move counts toward par, and is followed by cracking, rolling and sinking as a pump is."
+    </p>
+    <ul>
+      <Rule icon={icons.arrow_down} title="Let a jack down">
+        "by a notch, as far as 0. Its footing stays put, so that isn't sinking."
+      </Rule>
+      <Rule icon={icons.triangle_right} title="Chock a piece of furniture">
+        "by choosing it, which takes a chock from the cart. It stays in its corner however the floor slopes. Choose it again to pull the chock, which goes back on the cart. A house can be finished with chocks in."
+      </Rule>
+      <Rule icon={icons.hash} title="Crib a footing">
+        "with a crib from the cart, and it bears 3 tonnes more. A footing takes one crib, which stays in even if it sinks."
+      </Rule>
+    </ul>
     <div class="wide-only">
       <p>
-        "Point at a jack to see what its pump would do. On the plan, the arrow keys move between jacks and Enter pumps."
+        "Point at a jack to see what its pump would do. On the plan, the arrow keys move between jacks and Enter pumps. Where there's a cart, P, L and C pick what Enter does to a jack, and Tab reaches the furniture."
       </p>
       <shortcuts.Sheet commands={keys.commands}/>
     </div>

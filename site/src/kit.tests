@@ -1,6 +1,8 @@
 // The moves of Quarry Road, on the page.
-import test_tabs { css, role, wait }
-import ./player { click_each, heights, loads, open_muted, pump, stars_shown, tally, text_of }
+import test_tabs { css, open_tab, role, wait }
+import ./player {
+  click_each, heights, loads, open_muted, open_touch_screen, pump, stars_shown, tally, text_of,
+}
 
 with test_tabs
 
@@ -146,4 +148,75 @@ test "a hint hands over its tool, and marks a jack only while a click would foll
   tab.visit("/?house=runaway-piano")
   click_each(tab, "Pump B2, Hint")
   expect tab.is_visible("“I'd chock the piano next.”") and tab.count(css(".piece.advised")) == 1
+}
+
+test "the help explains the new moves, and lists their keys where they work" {
+  tab = open_muted("/?house=soft-corner")
+  tab.click("How to play")
+  for words in ["Let a jack down", "Chock a piece", "pull the chock", "Crib a footing"] {
+    expect tab.has_text(css("dialog"), words)
+  }
+
+  expect tab.has_text(css("dl.shortcuts"), "Let down")
+  tab.visit("/?house=bog-end")
+  tab.click("How to play")
+  expect not tab.has_text(css("dl.shortcuts"), "Let down")
+}
+
+test "every move can be made, and is forecast, by the keyboard alone" {
+  tab = open_muted("/?house=belt-and-braces")
+  tab.focus("Pump")
+  for key in ["tab", "tab", "tab"] { tab.press(key) }
+  expect text_of(tab, "#forecast") == "If the piano is chocked, nothing else moves or cracks."
+  tab.press("enter")
+  expect tab.is_focused("Pull the piano's chock")
+  for key in ["space", "tab", "tab", "right", "down", "c"] { tab.press(key) }
+  wait(2s)
+  expect text_of(tab, "#forecast") == "If B2 is cribbed, nothing else moves or cracks."
+  for key in ["enter", "p", "enter", "right", "l", "enter"] { tab.press(key) }
+  expect heights(tab) == "4 2 4 4 3 4" and tally(tab).starts_with("5 7 ")
+  expect text_of(tab, "#cart") == "On the cart: 1 chock, 0 cribs"
+}
+
+test "every move can be made by touch on a phone, and leaves no forecast behind" {
+  set_time_limit(2m)
+  tab = open_touch_screen("/?house=quarrymasters")
+  tab.resize(360, 640)
+  tab.set_frame_rate(2)
+  expect not tab.overflows_horizontally(css("html"))
+  expect tab.bounding_boxes(css(".jack")).all(box => box.width >= 44.0)
+
+  taps =
+    "Let down, Let A1 down, Crib, Crib B3, Pump, Pump B3, Chock the safe, Pull the safe's chock"
+  for label in taps.split_text(", ") {
+    tab.tap(label)
+    wait(2s)
+    expect tab.count(css("#forecast, .aimed, .change")) == 0
+  }
+
+  expect heights(tab) == "4 4 4 5 4 2 3 3 3" and tally(tab).starts_with("5 10 ")
+
+  // The reason for a refusal is in sight, though the reports are below the fold.
+  tab.tap("Crib")
+  tab.tap("Crib A1")
+  expect tab.texts(role(:alert)) == ["There's no crib on the cart."]
+  box = tab.bounding_box(role(:alert))
+  expect box.y + box.height <= 640.0
+}
+
+test "leaving for a smaller house with a piece aimed at leaves nothing of the old one" {
+  tab = open_muted("/?house=high-corner")
+  click_each(tab, "Houses")
+  tab.click("The Quarrymaster's, 0 stars")
+  tab.click("Chock the safe")
+  tab.back()
+  expect heights(tab) == "4 4 2 3 3 2" and tab.count(css(".chocked, .chock")) == 0
+}
+
+test "with the sound on, each new move plays out" {
+  set_time_limit(2m)
+  tab = open_tab("/?house=belt-and-braces")
+  tab.set_frame_rate(2)
+  click_each(tab, "Chock the piano, Pull the piano's chock, Crib, Crib B2, Let down, Let C2 down")
+  expect tally(tab).starts_with("4 7 ") and tab.browser_messages() == []
 }
