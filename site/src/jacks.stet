@@ -37,7 +37,6 @@ view JackOnSoil(house: House, pose: Pose, jack: Jack, load: Int) {
   >
     <rect class="reach" x="-34" y="-70" width="68" height="100"/>
     <ellipse class="soil" rx="44" ry="15"/>
-    if house.cribs[jack] { <Crib/> }
     <path class="post" d="M-8 {post_top + 4.0} h16 V{ram_top} h-16 z"/>
     <path class="ram" d="M0 {ram_top} V-10"/>
     <path class="notches" d="M0 {ram_top} V-10" stroke-dasharray="2 {notch - 2.0}"/>
@@ -57,15 +56,16 @@ view JackOnSoil(house: House, pose: Pose, jack: Jack, load: Int) {
         d="M-40 6 q6 {-sunk} 18 -4 q22 -2 44 0 q12 {4.0 - sunk} 18 4 q-40 12 -80 0 z"
       />
     }
+    if house.cribs[jack] { <Crib/> }
     <rect class="tag" x="-27" y="9" width="54" height="19" rx="9.5"/>
     <text class="load" y="23">"{load}/{house.strength(jack)}"</text>
   </g>
 }
 
-// Two courses of timber, laid crosswise.
+// Two courses of timber, laid crosswise. They're drawn over the mud, since a crib stays in.
 view Crib() {
   <g class="crib">
-    for x in [-42, -28, 16, 30] { <rect x={x} y="3" width="12" height="11" rx="2"/> }
-    <rect x="-47" y="-7" width="94" height="11" rx="2"/>
+    for x in [-44, 31] { <rect x={x} y="12" width="13" height="12" rx="2"/> }
+    <rect x="-48" y="3" width="96" height="10" rx="2"/>
   </g>
 }
