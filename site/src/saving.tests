@@ -2,19 +2,20 @@
 import json
 import random
 import test_tabs { BrowserTab, css, open_blank_tab, wait }
+import ./helpers { open_moves }
 import ./job { Attempt, Job }
 import ./move { Move }
-import ./player { heights, make, open_muted, pump }
+import ./player { click_each, heights, make, open_muted, pump, text_of }
 import ./progress { Progress }
 import ./street
 
 with test_tabs
 
-fn pump_count(tab: BrowserTab) -> Text { tab.texts(css(".tally dd"))[0] }
+fn move_count(tab: BrowserTab) -> Text { tab.texts(css(".tally dd"))[0] }
 
 fn count_after_reload(tab: BrowserTab) -> Text {
   tab.reload()
-  pump_count(tab)
+  move_count(tab)
 }
 
 test "Undo is saved" {
@@ -59,7 +60,7 @@ test "leveling one house keeps the pumps in another" {
   tab.visit("/?house=tilt-cottage")
   pump(tab, "C1 C2 B1 B2 C1 C2")
   tab.visit("/?house=bog-end")
-  expect heights(tab) == "4 3 3 3 2 2" and pump_count(tab) == "1"
+  expect heights(tab) == "4 3 3 3 2 2" and move_count(tab) == "1"
 }
 
 test "a wall that cracks as its jack sinks straight back is still cracked after a reload" {
@@ -90,7 +91,7 @@ test "work on another house, in another tab, leaves this tab's result and its Re
   pump(one, "C1 C2 B1 B2 C1 C2")
   other.click("Redo")
   wait(1s)
-  expect one.is_visible("Dead level!") and pump_count(other) == "2"
+  expect one.is_visible("Dead level!") and move_count(other) == "2"
 }
 
 test "a house can still be leveled when nothing can be saved" {
@@ -110,7 +111,7 @@ test "what an earlier version saved is carried on, and doesn't come back once it
   tab.click("Turn sound off")
   pump(tab, "A2")
   tab.visit("/?house=bog-end")
-  expect pump_count(tab) == "2"
+  expect move_count(tab) == "2"
   tab.click("Restart")
   expect count_after_reload(tab) == "0"
   tab.click("Houses")
@@ -124,60 +125,88 @@ test "until its first save, a tab follows one that's still running an earlier ve
   expect count_after_reload(tab) == "3"
 }
 
-// A player's session, as plain lists of pumps. Each house's list stands for what's saved.
+test "two pumps on Bog End, saved before there were other moves, can still be undone" {
+  tab = open_muted("/")
+  tab.store(:unsent, "progress", from_earlier_version)
+  tab.visit("/?house=bog-end")
+  expect heights(tab) == "4 3 3 3 2 3" and move_count(tab) == "2"
+  click_each(tab, "Undo, Undo")
+  expect heights(tab) == "4 3 2 3 2 2"
+}
+
+test "two tabs take turns with every kind of move, and each keeps the tool in its hand" {
+  (one, other) = (open_muted("/?house=belt-and-braces"), open_muted("/?house=belt-and-braces"))
+  click_each(one, "Chock the piano, Crib")
+  click_each(other, "Let down, Let A1 down")
+  click_each(one, "Crib B2")
+  expect text_of(other, "#cart") == "On the cart: 0 chocks, 0 cribs"
+  click_each(other, "Pull the piano's chock, Let C2 down")
+  expect heights(one) == "3 2 4 4 2 4" and move_count(one) == "5"
+  click_each(one, "Undo, Undo, Undo")
+  expect text_of(other, "#cart") == "On the cart: 0 chocks, 1 crib" and move_count(other) == "2"
+}
+
+// A player's session, as plain lists of moves. Each house's list stands for what's saved.
 data Model {
   jobs: List<Job>,
-  pumps: List<List<Move>> = [[], []],
+  moves: List<List<Move>> = [[], []],
   stars: List<Int> = [0, 0],
   at: Int = 0,
   undoable: List<List<Move>> = [],
   redoable: List<List<Move>> = [],
 }
 
-fn Model.attempt(self) -> Attempt { @jobs[@at].replay(@pumps[@at]) }
+fn Model.attempt(self) -> Attempt { @jobs[@at].replay(@moves[@at]) }
 
-fn Model.change_to(edit self, take pumps: List<Move>) {
-  if pumps == @pumps[@at] { return }
-  @undoable.push(replace(edit @pumps[@at], pumps))
+fn Model.change_to(edit self, take moves: List<Move>) {
+  if moves == @moves[@at] { return }
+  @undoable.push(replace(edit @moves[@at], moves))
   @redoable = []
   @stars[@at] = max(@stars[@at], @attempt().stars(@jobs[@at].par()))
 }
 
 fn Model.open(edit self, at: Int) {
-  if @attempt().house.is_level() { @pumps[@at] = [] }
+  if @attempt().house.is_level() { @moves[@at] = [] }
   @at = at
-  @undoable = List.filled_by(@pumps[at].size, count => @pumps[at][..count].list())
+  @undoable = List.filled_by(@moves[at].size, count => @moves[at][..count].list())
   @redoable = []
 }
 
 fn expect_saved(tab: BrowserTab, model: Model) {
   saved = json.decode<Progress>(tab.stored(:unsent, "progress") else `{}`)
   for at, job in model.jobs {
-    is_level = job.replay(model.pumps[at]).house.is_level()
-    expect saved.moves_for(job.id) == if is_level { [] } else { model.pumps[at] }
+    is_level = job.replay(model.moves[at]).house.is_level()
+    expect saved.moves_for(job.id) == if is_level { [] } else { model.moves[at] }
     expect saved.stars_for(job.id) == model.stars[at]
   }
 }
 
-type Step = pump | solve | undo | redo | restart | pause | reload | change_house
+type Step = move | solve | undo | redo | restart | pause | reload | change_house
 
-// Pumps, Undo and Redo are the likeliest, so that the history gets deep.
-const likely_steps: List<Step> = Step.all + [:pump, :pump, :pump, :undo, :undo, :undo, :redo]
+// Moves, Undo and Redo are the likeliest, so that the history gets deep.
+const likely_steps: List<Step> = Step.all + [:move, :move, :move, :undo, :undo, :undo, :redo]
 
-test "after any moves, the page and what it has saved agree with plain lists of pumps" {
-  set_time_limit(2m)
-  var rng = random.new(each(0..8))
-  jobs = ["tilt-cottage", "organists-hut"].map(id => street.job_named(id) else panic("no such job"))
+test "after any moves, the page and what it has saved agree with plain lists of moves" {
+  set_time_limit(5m)
+  seed = each(0..12)
+  var rng = random.new(seed)
+  ids = if seed < 8 { ["tilt-cottage", "organists-hut"] } else { ["belt-and-braces", "bog-end"] }
+  jobs = ids.map(id => street.job_named(id) else panic("no such job"))
   var model = Model { jobs: jobs.list() }
-  tab = open_muted("/?house=tilt-cottage")
+  tab = open_muted("/?house={ids[0]}")
   tab.set_frame_rate(2)
   for _ in 0..60 {
-    (job, pumps) = (copy model.jobs[model.at], copy model.pumps[model.at])
+    (job, moves) = (copy model.jobs[model.at], copy model.moves[model.at])
     match likely_steps[rng.below(likely_steps.size)] {
-      :pump => {
+      :move if job.start.plan.has_cart() => {
+        move = rng.choice(open_moves(model.attempt().house)) else panic("there's always a move")
+        make(tab, move)
+        model.change_to(job.replay(moves + [move]).moves)
+      }
+      :move => {
         jack = rng.below(job.start.heights.size)
         tab.click(css("#footing-{jack}"))
-        model.change_to(job.replay(pumps + [Move.pump(jack)]).moves)
+        model.change_to(job.replay(moves + [Move.pump(jack)]).moves)
       }
       :solve => {
         tab.press("r")
@@ -190,15 +219,15 @@ test "after any moves, the page and what it has saved agree with plain lists of 
       :undo => {
         tab.press("z")
         if model.undoable.pop() is some(earlier) {
-          model.redoable.push(pumps)
-          model.pumps[model.at] = earlier
+          model.redoable.push(moves)
+          model.moves[model.at] = earlier
         }
       }
       :redo => {
         tab.press("y")
         if model.redoable.pop() is some(later) {
-          model.undoable.push(pumps)
-          model.pumps[model.at] = later
+          model.undoable.push(moves)
+          model.moves[model.at] = later
         }
       }
       :restart => {
@@ -222,7 +251,7 @@ test "after any moves, the page and what it has saved agree with plain lists of 
       }
     }
 
-    expect pump_count(tab) == "{model.pumps[model.at].size}"
+    expect move_count(tab) == "{model.moves[model.at].size}"
     expect tab.is_disabled("Undo") == model.undoable.is_empty()
     expect tab.is_disabled("Redo") == model.redoable.is_empty()
     expect_saved(tab, model)
