@@ -168,9 +168,9 @@ action play(beats: List<Beat>) {
 
 table time_to_show(event: Event) -> Duration {
   :move(_) => 260ms
-  :crack => 300ms
-  :roll  => 480ms
-  :sink  => 420ms
+  :crack   => 300ms
+  :roll    => 480ms
+  :sink    => 420ms
 }
 
 fn stop_playing() {

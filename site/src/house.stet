@@ -55,7 +55,11 @@ pub fn House.cart(self) -> Cart {
 pub fn House.strength(self, jack: Jack) -> Int {
   claim result == @plan.strengths[jack] + (if @cribs[jack] { 3 } else { 0 })
 
-  if @cribs[jack] { @plan.strengths[jack] + crib_strength } else { @plan.strengths[jack] }
+  @plan.strengths[jack] + @added_strength(jack)
+}
+
+pub fn House.added_strength(self, jack: Jack) -> Int {
+  if @cribs[jack] { crib_strength } else { 0 }
 }
 
 // How much higher the wall's `from` end is than its `to` end.
@@ -171,4 +175,11 @@ pub proof fn lifting_takes_weight(before: House, jack: Jack, after: House) {
       load_on(after, other) < load_on(before, other)
     }
   }
+}
+
+// The foreman relies on this to tell which footings can't sink.
+pub proof fn no_load_is_heavier(house: House, jack: Jack) {
+  require house.plan.heaviest_load(jack) returns _
+  require every wall in house.plan.walls { house.slope(wall).abs() <= wall.limit }
+  claim load_on(house, jack) <= house.plan.heaviest_load(jack)
 }

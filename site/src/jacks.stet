@@ -11,7 +11,9 @@ const deepest_drawn = 15.0
 
 pub view Jacks(house: House, pose: Pose) {
   <clipPath id="above-ground"><path d="M-60 -600 h120 V0 a60 9 0 0 1 -120 0 z"/></clipPath>
-  for jack, load in house.loads() key jack { <JackOnSoil house={house} pose={pose} jack={jack} load={load}/> }
+  for jack, load in house.loads() key jack {
+    <JackOnSoil house={house} pose={pose} jack={jack} load={load}/>
+  }
 }
 
 view JackOnSoil(house: House, pose: Pose, jack: Jack, load: Int) {

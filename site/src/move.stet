@@ -33,6 +33,7 @@ pub fn can_make(house: House, move: Move) -> Bool {
 pub fn begin(before: House, move: Move) -> House {
   require can_make(before, move)
   claim is_begun(before, move, result)
+  claim identical(result.plan, before.plan) and result.cracks == before.cracks
 
   var house = copy before
   match move {
@@ -48,6 +49,8 @@ pub fn begin(before: House, move: Move) -> House {
 
 // The move has changed the one thing that it names, and nothing else.
 pub spec fn is_begun(before: House, move: Move, after: House) -> Bool {
+  opaque
+
   match move {
     :pump(jack) => is_jacked(before, jack, 1, after)
     :let_down(jack) => is_jacked(before, jack, -1, after)
@@ -61,8 +64,9 @@ pub spec fn is_begun(before: House, move: Move, after: House) -> Bool {
 }
 
 spec fn is_set(before: [Bool], place: Int, value: Bool, after: [Bool]) -> Bool {
-  after.size == before.size
-    and every other, was in before { after[other] == (if other == place { value } else { was }) }
+  after.size == before.size and every other, was in before {
+    after[other] == (if other == place { value } else { was })
+  }
 }
 
 // How many notches the move itself raises this jack.
@@ -76,4 +80,6 @@ pub fn Move.rise_at(self, jack: Jack) -> Int {
 
 pub fn as_pumps(jacks: [Jack]) -> List<Move> { jacks.map(jack => Move.pump(jack)) }
 
-pub fn Move.pumped_jack(self) -> Jack? { if self is :pump(jack) { jack } else { none } }
+pub fn Move.pumped_jack(self) -> Jack? {
+  if self is :pump(jack) { jack } else { none }
+}

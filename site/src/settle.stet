@@ -20,9 +20,6 @@ pub fn play_out(before: House, move: Move) -> List<Beat> {
   claim is_at_rest(result[result.size - 1].house)
   claim every beat in result { identical(beat.house.plan, before.plan) }
 
-  // A chocked piece never moves, and nothing but the move itself touches a chock or a crib.
-  claim every beat in result { keeps_gear(result[0].house, beat.house) }
-
   // A wall ends up cracked just if it was already, or was past its limit at any moment.
   claim every index, wall in before.plan.walls {
     result[result.size - 1].house.cracks[index]
@@ -32,27 +29,42 @@ pub fn play_out(before: House, move: Move) -> List<Beat> {
   var house = begin(before, move)
   var beats: List<Beat> = [Beat { event: :move(move), house }]
 
-  // Furniture rolls before the ground gives way, so a lift that tips a piano off a footing spares
+  // Furniture rolls before the ground gives way, so a move that tips a piano off a footing spares
   // that footing.
   loop {
     decreases house.heights.sum()
+    invariant identical(house.plan, before.plan)
     invariant beats.size > 0 and identical(beats[beats.size - 1].house, house)
     invariant is_begun(before, move, beats[0].house) and is_lawful_run(beats)
     invariant beats[0].event == :move(move) and is_in_order(beats)
     invariant every beat in beats { identical(beat.house.plan, before.plan) }
-    invariant every beat in beats { keeps_gear(beats[0].house, beat.house) }
     invariant every index, wall in before.plan.walls {
       (house.cracks[index] or is_strained(house, wall))
         == (before.cracks[index] or any beat in beats { is_strained(beat.house, wall) })
     }
 
     cracked = with_walls_cracked(house)
+    prove cracked.cracks != house.cracks or identical(cracked, house)
     if cracked.cracks != house.cracks { beats.push(Beat { event: :crack, house: cracked }) }
+    prove identical(beats[beats.size - 1].house, cracked)
+    prove is_in_order(beats)
     rolled = with_furniture_rolled(cracked)
+    prove rolled.corners == cracked.corners or is_next(cracked, :roll, rolled)
+    prove rolled.corners == cracked.corners or is_next(beats[beats.size - 1].house, :roll, rolled)
     if rolled.corners != cracked.corners { beats.push(Beat { event: :roll, house: rolled }) }
+    prove identical(beats[beats.size - 1].house, rolled)
+    prove is_in_order(beats)
+    prove every beat in beats { beat.house.heights.size == before.heights.size }
+    prove every beat in beats {
+      every wall in before.plan.walls { wall.from < wall.to < beat.house.heights.size }
+    }
+
     house = with_footings_sunk(rolled)
     if house.heights == rolled.heights { return beats }
+    prove is_next(rolled, :sink, house)
+    prove is_next(beats[beats.size - 1].house, :sink, house)
     beats.push(Beat { event: :sink, house })
+    prove is_in_order(beats)
   }
 }
 
@@ -106,7 +118,9 @@ fn with_footings_sunk(house: House) -> House {
 
   var heights = house.heights
   for jack, load in house.loads() {
-    if load > house.strength(jack) and heights[jack] > bedrock { heights[jack] -= 1 }
+    // The crib's share comes off the load, since adding it to a strength could overflow.
+    on_soil = load - house.added_strength(jack)
+    if on_soil > house.plan.strengths[jack] and heights[jack] > bedrock { heights[jack] -= 1 }
   }
 
   House { ..house, heights }
@@ -129,14 +143,6 @@ fn lowest_corner(house: House, piece: Size) -> Corner {
 }
 
 // The rest of this file states the rules that `play_out` is proved to keep.
-
-spec fn keeps_gear(first: House, later: House) -> Bool {
-  later.chocks == first.chocks
-    and later.cribs == first.cribs
-    and every piece, is_chocked in first.chocks {
-      if is_chocked { later.corners[piece] == first.corners[piece] }
-    }
-}
 
 spec fn is_lawful_run(beats: [Beat]) -> Bool {
   every i in 1..beats.size { is_lawful(beats[i - 1].house, beats[i].house) }
@@ -271,4 +277,26 @@ pub proof fn harm_is_named(beats: [Beat]) {
     == (last.cracks != first.cracks or last.heights != first.heights)
 
   if beats.size > 1 { harm_is_named(beats[..beats.size - 1]) }
+}
+
+// At every moment of any move, a piece that's chocked is where it was. No chock comes out unless
+// it's the one that's pulled, and no crib comes out at all.
+pub proof fn chocks_and_cribs_hold(before: House, move: Move, at: Size) {
+  require can_make(before, move) and play_out(before, move) returns _
+  require at < play_out(before, move).size
+
+  spec now = play_out(before, move)[at].house
+  claim every piece, corner in before.corners {
+    if now.chocks[piece] { now.corners[piece] == corner }
+  }
+
+  claim every piece, was_chocked in before.chocks {
+    now.chocks[piece] == (move == :chock(piece) or (was_chocked and move != :unchock(piece)))
+  }
+
+  claim every jack, was_cribbed in before.cribs {
+    now.cribs[jack] == (was_cribbed or move == :crib(jack))
+  }
+
+  if at > 0 { chocks_and_cribs_hold(before, move, at - 1) }
 }

@@ -22,7 +22,9 @@ pub fn play(event: Event) {
     }
     :move(:let_down(_)) => tone(:triangle, 190.0, 110.0, 0.22)
     :move(:crib(_)) => {
-      for knock in 0..3 { tone(:triangle, 240.0, 150.0, 0.05, delay: 0.08 * F64(knock)) }
+      for knock in 0..3 {
+        tone(:triangle, 240.0, 150.0, 0.05, delay: 0.08 * F64(knock))
+      }
     }
     :move(:chock(_)) => tone(:triangle, 420.0, 220.0, 0.07)
     :move(:unchock(_)) => tone(:triangle, 220.0, 420.0, 0.07)

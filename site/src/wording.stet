@@ -54,5 +54,9 @@ pub fn capitalized(words: Str) -> Text { "{words[..1].upper_ascii()}{words[1..]}
 
 // As in "2 moves". A house with no cart has only pumps to count.
 pub fn count_of_moves(house: House, count: Int) -> Text {
-  if house.plan.has_cart() { count.with_noun("move", "moves") } else { count.with_noun("pump", "pumps") }
+  if house.plan.has_cart() {
+    count.with_noun("move", "moves")
+  } else {
+    count.with_noun("pump", "pumps")
+  }
 }
