@@ -15,7 +15,7 @@ pub view Blueprint(house: House) {
   <div class="blueprint" role="group" aria-label="Plan of the jacks">
     <div class="grid" style.--across={plan.columns - 1} style.--deep={plan.rows() - 1}>
       for jack in 0..plan.jack_count() {
-        if house.cribs[jack] { <CribMark plan={plan} jack={jack}/> }
+        if house.cribs.placed[jack] { <CribMark plan={plan} jack={jack}/> }
       }
       for index in 0..plan.walls.size { <WallMark house={house} index={index}/> }
       for index in 0..plan.pieces.size { <PieceMark house={house} index={index}/> }
@@ -68,7 +68,7 @@ view MoveButton(house: House, target: Target, children: view(), ...button) {
 view JackButton(house: House, jack: Jack, load: Int) {
   plan = house.plan
   (name, height, strength) = (plan.name_of(jack), house.heights[jack], house.strength(jack))
-  ground = if house.cribs[jack] { "a crib" } else { "soil" }
+  ground = if house.cribs.placed[jack] { "a crib" } else { "soil" }
 
   <MoveButton
     house={house}
@@ -148,7 +148,7 @@ view PieceMark(house: House, index: Size) {
   plan = house.plan
   kind = plan.pieces[index].kind
   (x, y) = house.place_of(index, 0.37)
-  state = if house.chocks[index] { ", chocked" } else { "" }
+  state = if house.chocks.placed[index] { ", chocked" } else { "" }
   description =
     "The {kind.label}, {kind.weight} tonnes on {plan.name_of(house.jack_under(index))}{state}"
 
@@ -158,7 +158,7 @@ view PieceMark(house: House, index: Size) {
       target={:piece(index)}
       id="piece-{index}"
       class="plain piece"
-      class.chocked={house.chocks[index]}
+      class.chocked={house.chocks.placed[index]}
       style.--x={x}
       style.--y={y}
       aria-description={description}

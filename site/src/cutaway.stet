@@ -50,10 +50,10 @@ fn described(house: House) -> Text {
   var words =
     "A cutaway of the house, which is {if house.is_level() { "level" } else { "crooked" }}"
   for index, piece in house.plan.pieces {
-    if house.chocks[index] { words.add(", with the {piece.kind.label} chocked") }
+    if house.chocks.placed[index] { words.add(", with the {piece.kind.label} chocked") }
   }
 
-  for jack, is_cribbed in house.cribs {
+  for jack, is_cribbed in house.cribs.placed {
     if is_cribbed { words.add(", with a crib under {house.plan.name_of(jack)}") }
   }
 

@@ -72,7 +72,7 @@ fn Search.first_move(edit self, house: House, allowed: Int) -> Move? {
   }
 
   if aims.is_empty() { return none }
-  key = (copy house.heights, copy house.corners, copy house.chocks, copy house.cribs)
+  key = (copy house.heights, copy house.corners, copy house.chocks.placed, copy house.cribs.placed)
   if allowed <= (@dead_ends.get(key) else 0) { return none }
 
   for move in @moves.filter(it => can_make(house, it) and aims.any(aim => @suits(house, it, aim))) {

@@ -39,7 +39,7 @@ pub view PieceOnFloor(house: House, pose: Pose, index: Size) {
     }
 
     // The wedges are tall enough to show over the wall in front of them.
-    if house.chocks[index] {
+    if house.chocks.placed[index] {
       <path class="chock" d="M-25 2 v-36 l-31 36 z M25 2 v-36 l31 36 z"/>
     }
   </g>

@@ -1,5 +1,6 @@
 // A house as it stands at one moment, and the load that it puts on each jack.
 import ./plan { Cart, Corner, Jack, Plan, Wall, wall_weight }
+import ./stock { Stock }
 
 // A footing can't sink through the bedrock, and a jack can't be pumped past the end of its travel.
 pub const bedrock = 0
@@ -16,25 +17,23 @@ pub data House {
   heights: List<Height>,
   corners: List<Corner>,
   cracks: List<Bool>,
-  // Whether each piece is chocked, and whether each footing is cribbed.
-  chocks: List<Bool>,
-  cribs: List<Bool>,
+  // Chocks are placed by piece, and cribs by jack.
+  chocks: Stock,
+  cribs: Stock,
 }
   where heights.size == plan.strengths.size
     and corners.size == plan.pieces.size
     and cracks.size == plan.walls.size
-    and chocks.size == plan.pieces.size
-    and cribs.size == plan.strengths.size
-    and in_use(chocks) <= plan.chock_supply()
-    and in_use(cribs) <= plan.crib_supply()
-
-fn in_use(places: [Bool]) -> Size { places.count(is_used => is_used) }
+    and chocks.placed.size == plan.pieces.size
+    and cribs.placed.size == plan.strengths.size
+    and chocks.supply == plan.chock_supply()
+    and cribs.supply == plan.crib_supply()
 
 // A house whose plaster is whole, with nothing taken from its cart.
 pub fn House.new(take plan: Plan, take heights: List<Height>, take corners: List<Corner>) -> House {
   cracks = List.filled(plan.walls.size, false)
-  chocks = List.filled(plan.pieces.size, false)
-  cribs = List.filled(plan.strengths.size, false)
+  chocks = Stock(plan.pieces.size, plan.chock_supply())
+  cribs = Stock(plan.strengths.size, plan.crib_supply())
   House { plan: Frozen.of(plan), heights, corners, cracks, chocks, cribs }
 }
 
@@ -42,24 +41,21 @@ pub fn House.new(take plan: Plan, take heights: List<Height>, take corners: List
 pub fn House.cart(self) -> Cart {
   // What's in the house and what's on the cart add up to what the house came with.
   spec supply = @plan.cart else Cart {}
-  claim result.chocks + @chocks.count(is_chocked => is_chocked) == supply.chocks
-  claim result.cribs + @cribs.count(is_cribbed => is_cribbed) == supply.cribs
+  claim result.chocks + @chocks.placed.count(is_chocked => is_chocked) == supply.chocks
+  claim result.cribs + @cribs.placed.count(is_cribbed => is_cribbed) == supply.cribs
 
-  Cart {
-    chocks: @plan.chock_supply() - in_use(@chocks),
-    cribs: @plan.crib_supply() - in_use(@cribs),
-  }
+  Cart { chocks: @chocks.on_cart, cribs: @cribs.on_cart }
 }
 
 // The strength that's marked on a footing now.
 pub fn House.strength(self, jack: Jack) -> Int {
-  claim result == @plan.strengths[jack] + (if @cribs[jack] { 3 } else { 0 })
+  claim result == @plan.strengths[jack] + (if @cribs.placed[jack] { 3 } else { 0 })
 
   @plan.strengths[jack] + @added_strength(jack)
 }
 
 pub fn House.added_strength(self, jack: Jack) -> Int {
-  if @cribs[jack] { crib_strength } else { 0 }
+  if @cribs.placed[jack] { crib_strength } else { 0 }
 }
 
 // How much higher the wall's `from` end is than its `to` end.

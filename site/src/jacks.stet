@@ -58,7 +58,7 @@ view JackOnSoil(house: House, pose: Pose, jack: Jack, load: Int) {
         d="M-40 6 q6 {-sunk} 18 -4 q22 -2 44 0 q12 {4.0 - sunk} 18 4 q-40 12 -80 0 z"
       />
     }
-    if house.cribs[jack] { <Crib/> }
+    if house.cribs.placed[jack] { <Crib/> }
     <rect class="tag" x="-27" y="9" width="54" height="19" rx="9.5"/>
     <text class="load" y="23">"{load}/{house.strength(jack)}"</text>
   </g>

@@ -10,9 +10,9 @@ pub fn can_make(house: House, move: Move) -> Bool {
   claim result == match move {
     :pump(jack) => house.heights.get(jack) is some(0..=6)
     :let_down(jack) => house.plan.cart is not none and house.heights.get(jack) is some(1..=7)
-    :crib(jack) => house.cribs.get(jack) == false and house.cart().cribs > 0
-    :chock(piece) => house.chocks.get(piece) == false and house.cart().chocks > 0
-    :unchock(piece) => house.chocks.get(piece) == true
+    :crib(jack) => house.cribs.placed.get(jack) == false and house.cart().cribs > 0
+    :chock(piece) => house.chocks.placed.get(piece) == false and house.cart().chocks > 0
+    :unchock(piece) => house.chocks.placed.get(piece) == true
   }
 
   // A house with no cart takes only pumps.
@@ -22,10 +22,11 @@ pub fn can_make(house: House, move: Move) -> Bool {
   match move {
     :pump(jack) => jack < jacks and house.heights[jack] < top_notch
     :let_down(jack) => house.plan.has_cart() and jack < jacks and house.heights[jack] > bedrock
-    :crib(jack) => jack < jacks and not house.cribs[jack] and house.cart().cribs > 0
-    :chock(piece) =>
-      piece < house.chocks.size and not house.chocks[piece] and house.cart().chocks > 0
-    :unchock(piece) => piece < house.chocks.size and house.chocks[piece]
+    :crib(jack) => jack < jacks and not house.cribs.placed[jack] and house.cart().cribs > 0
+    :chock(piece) => piece < house.chocks.placed.size
+      and not house.chocks.placed[piece]
+      and house.cart().chocks > 0
+    :unchock(piece) => piece < house.chocks.placed.size and house.chocks.placed[piece]
   }
 }
 
@@ -39,9 +40,9 @@ pub fn begin(before: House, move: Move) -> House {
   match move {
     :pump(jack) => house.heights[jack] += 1
     :let_down(jack) => house.heights[jack] -= 1
-    :crib(jack) => house.cribs[jack] = true
-    :chock(piece) => house.chocks[piece] = true
-    :unchock(piece) => house.chocks[piece] = false
+    :crib(jack) => house.cribs.put_in(jack)
+    :chock(piece) => house.chocks.put_in(piece)
+    :unchock(piece) => house.chocks.pull_out(piece)
   }
 
   house
@@ -54,11 +55,11 @@ pub spec fn is_begun(before: House, move: Move, after: House) -> Bool {
   match move {
     :pump(jack) => is_jacked(before, jack, 1, after)
     :let_down(jack) => is_jacked(before, jack, -1, after)
-    :crib(jack) => is_set(before.cribs, jack, true, after.cribs)
+    :crib(jack) => is_set(before.cribs.placed, jack, true, after.cribs.placed)
       and identical(after, House { ..before, cribs: after.cribs })
-    :chock(piece) => is_set(before.chocks, piece, true, after.chocks)
+    :chock(piece) => is_set(before.chocks.placed, piece, true, after.chocks.placed)
       and identical(after, House { ..before, chocks: after.chocks })
-    :unchock(piece) => is_set(before.chocks, piece, false, after.chocks)
+    :unchock(piece) => is_set(before.chocks.placed, piece, false, after.chocks.placed)
       and identical(after, House { ..before, chocks: after.chocks })
   }
 }

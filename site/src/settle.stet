@@ -26,39 +26,43 @@ pub fn play_out(before: House, move: Move) -> List<Beat> {
       == (before.cracks[index] or any beat in result { is_strained(beat.house, wall) })
   }
 
-  var house = begin(before, move)
-  var beats: List<Beat> = [Beat { event: :move(move), house }]
+  settle(Beat { event: :move(move), house: begin(before, move) })
+}
+
+// The first beat, and all that follows from it.
+fn settle(first: Beat) -> List<Beat> {
+  claim terminates
+  claim never panics
+  claim result.size > 0 and identical(result[0], first)
+  claim is_lawful_run(result) and is_in_order(result)
+  claim is_at_rest(result[result.size - 1].house)
+  claim every beat in result { identical(beat.house.plan, first.house.plan) }
+  claim every index, wall in first.house.plan.walls {
+    result[result.size - 1].house.cracks[index]
+      == (first.house.cracks[index] or any beat in result { is_strained(beat.house, wall) })
+  }
+
+  var house = first.house
+  var beats: List<Beat> = [first]
 
   // Furniture rolls before the ground gives way, so a move that tips a piano off a footing spares
   // that footing.
   loop {
     decreases house.heights.sum()
-    invariant identical(house.plan, before.plan)
     invariant beats.size > 0 and identical(beats[beats.size - 1].house, house)
-    invariant is_begun(before, move, beats[0].house) and is_lawful_run(beats)
-    invariant beats[0].event == :move(move) and is_in_order(beats)
-    invariant every beat in beats { identical(beat.house.plan, before.plan) }
-    invariant every index, wall in before.plan.walls {
+    invariant identical(beats[0], first) and is_lawful_run(beats) and is_in_order(beats)
+    invariant every beat in beats { identical(beat.house.plan, first.house.plan) }
+    invariant every index, wall in first.house.plan.walls {
       (house.cracks[index] or is_strained(house, wall))
-        == (before.cracks[index] or any beat in beats { is_strained(beat.house, wall) })
+        == (first.house.cracks[index] or any beat in beats { is_strained(beat.house, wall) })
     }
 
     cracked = with_walls_cracked(house)
-    prove cracked.cracks != house.cracks or identical(cracked, house)
     if cracked.cracks != house.cracks { beats.push(Beat { event: :crack, house: cracked }) }
-    prove identical(beats[beats.size - 1].house, cracked)
     prove is_in_order(beats)
     rolled = with_furniture_rolled(cracked)
-    prove rolled.corners == cracked.corners or is_next(cracked, :roll, rolled)
-    prove rolled.corners == cracked.corners or is_next(beats[beats.size - 1].house, :roll, rolled)
     if rolled.corners != cracked.corners { beats.push(Beat { event: :roll, house: rolled }) }
-    prove identical(beats[beats.size - 1].house, rolled)
     prove is_in_order(beats)
-    prove every beat in beats { beat.house.heights.size == before.heights.size }
-    prove every beat in beats {
-      every wall in before.plan.walls { wall.from < wall.to < beat.house.heights.size }
-    }
-
     house = with_footings_sunk(rolled)
     if house.heights == rolled.heights { return beats }
     prove is_next(rolled, :sink, house)
@@ -131,7 +135,7 @@ fn with_footings_sunk(house: House) -> House {
 fn lowest_corner(house: House, piece: Size) -> Corner {
   require piece < house.corners.size
 
-  if house.chocks[piece] { return house.corners[piece] }
+  if house.chocks.placed[piece] { return house.corners[piece] }
   jacks = house.plan.pieces[piece].jacks
   var lowest = house.corners[piece]
   for turn in 1..4 {
@@ -176,7 +180,7 @@ spec fn only_strained_walls_crack(before: House, after: House) -> Bool {
 spec fn only_loose_furniture_rolls_downhill(before: House, after: House) -> Bool {
   every index, piece in before.plan.pieces {
     after.corners[index] == before.corners[index]
-      or (not before.chocks[index]
+      or (not before.chocks.placed[index]
         and before.heights[piece.jacks[after.corners[index]]]
           < before.heights[piece.jacks[before.corners[index]]])
   }
@@ -246,14 +250,14 @@ spec fn strained_walls_are_cracked(house: House) -> Bool {
 
 spec fn loose_furniture_is_lowest(house: House) -> Bool {
   every index, piece in house.plan.pieces {
-    house.chocks[index] or every jack in piece.jacks {
+    house.chocks.placed[index] or every jack in piece.jacks {
       house.heights[piece.jacks[house.corners[index]]] <= house.heights[jack]
     }
   }
 }
 
 spec fn is_overloaded(house: House, jack: Int) -> Bool {
-  load_on(house, jack) > house.plan.strengths[jack] + (if house.cribs[jack] { 3 } else { 0 })
+  load_on(house, jack) > house.plan.strengths[jack] + (if house.cribs.placed[jack] { 3 } else { 0 })
 }
 
 spec fn is_strained(house: House, wall: Wall) -> Bool {
@@ -287,15 +291,15 @@ pub proof fn chocks_and_cribs_hold(before: House, move: Move, at: Size) {
 
   spec now = play_out(before, move)[at].house
   claim every piece, corner in before.corners {
-    if now.chocks[piece] { now.corners[piece] == corner }
+    if now.chocks.placed[piece] { now.corners[piece] == corner }
   }
 
-  claim every piece, was_chocked in before.chocks {
-    now.chocks[piece] == (move == :chock(piece) or (was_chocked and move != :unchock(piece)))
+  claim every piece, was_chocked in before.chocks.placed {
+    now.chocks.placed[piece] == (move == :chock(piece) or (was_chocked and move != :unchock(piece)))
   }
 
-  claim every jack, was_cribbed in before.cribs {
-    now.cribs[jack] == (was_cribbed or move == :crib(jack))
+  claim every jack, was_cribbed in before.cribs.placed {
+    now.cribs.placed[jack] == (was_cribbed or move == :crib(jack))
   }
 
   if at > 0 { chocks_and_cribs_hold(before, move, at - 1) }

@@ -17,7 +17,7 @@ pub fn Tool.move_at(self, house: House, target: Target) -> Move {
     (:jack(jack), :pump) => :pump(jack)
     (:jack(jack), :let_down) => :let_down(jack)
     (:jack(jack), :crib) => :crib(jack)
-    (:piece(piece), _) => if house.chocks[piece] { :unchock(piece) } else { :chock(piece) }
+    (:piece(piece), _) => if house.chocks.placed[piece] { :unchock(piece) } else { :chock(piece) }
   }
 }
 

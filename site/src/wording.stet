@@ -35,9 +35,9 @@ pub fn why_not(house: House, move: Move) -> Text? {
   match move {
     :pump(_) => "{name} won't go any higher."
     :let_down(_) => "{name} won't go any lower."
-    :crib(jack) if house.cribs[jack] => "{name} already has a crib."
+    :crib(jack) if house.cribs.placed[jack] => "{name} already has a crib."
     :crib(_) => "There's no crib on the cart."
-    :chock(piece) if house.chocks[piece] => "{name} is already chocked."
+    :chock(piece) if house.chocks.placed[piece] => "{name} is already chocked."
     :chock(_) => "There's no chock on the cart."
     :unchock(_) => "{name} isn't chocked."
   }
