@@ -2,7 +2,9 @@
 
 A puzzle in a web page. An old house has settled unevenly, and you pump the jacks under it until they all stand at the same height. Each lift takes weight from the jacks beside it, furniture rolls downhill, soft footings sink and plaster cracks, so the order is everything.
 
-Click a jack, on the plan or under the house, to raise it a notch. Point at one first to see what that would do. A level house earns a star, whole plaster a second, and keeping to par a third. There are twelve houses, a new one each day, and more at random, each with its own address. Undo and hints are free, and progress is kept in the browser. The arrow keys and Enter work on the plan, and Z, Y, R and H are Undo, Redo, Restart and Hint.
+Click a jack, on the plan or under the house, to raise it a notch. Point at one first to see what that would do. A level house earns a star, whole plaster a second, and keeping to par a third. There are twelve houses on Crooked Lane, a new one each day, and more at random, each with its own address. Undo and hints are free, and progress is kept in the browser. The arrow keys and Enter work on the plan, and Z, Y, R and H are Undo, Redo, Restart and Hint.
+
+The eight houses on Quarry Road, and the random yards, come with a cart. There, Pump, Let down and Crib (P, L and C) choose what a click on a jack does, and a click on a piece of furniture chocks it or pulls its chock.
 
 It's written in Stet, whose pages are experimental, and has been tried only in Chromium. These need Node 22.15 or later:
 
@@ -35,50 +37,61 @@ Decided here, where the brief is silent:
 
 - On Crooked Lane, and in the days and the plots, a jack only goes up, one notch at a time. Heights run from the bedrock at 0, where nothing can sink further, to 7.
 - Each wall weighs 6 tonnes, shared by its two jacks. Each notch between them moves a tonne to the higher one, until that has it all. The building's weight is its walls and its furniture.
-- Furniture stays in its room, and weighs on the jack under its corner. If another corner is lower it rolls to the lowest, and among equals to the first one clockwise.
+- Furniture stays in its room, and weighs on the jack under its corner. If it isn't chocked and another corner is lower it rolls to the lowest, and among equals to the first one clockwise.
 - After a move, walls crack, then furniture rolls, and then every overloaded footing sinks a notch. That repeats until nothing sinks. So a wall cracks if it's ever past its limit, even if its jack sinks straight back.
+- A house opens with Pump in hand. The tool then stays until another is picked, or a hint hands over the one that it needs. It isn't saved, and picking one isn't a move.
+- A crib doesn't change the color of its soil.
 - A crack doesn't end the game, and doesn't heal. A door is free just when its wall's two jacks are at the same height.
 - Every move, Undo, Redo and Restart is saved at once, and each house keeps its own moves and its best stars. A house that was leveled starts afresh when it's next opened.
 - What's saved outlasts a browser that's killed. Earlier versions kept progress in another place. It's carried on from there, but they can't see what's been played since.
+- The version before Quarry Road can read what this one saves. If it saves, it keeps every star, but drops a half-played house in which there's any move but a pump.
 - If a house is open in two tabs, each follows the other's moves. When it does, it loses its Redo, and can no longer undo a Restart. Once one tab levels the house, the other starts it afresh.
 - An address that names no house opens the first that has no star, on Crooked Lane and then on Quarry Road, and is then changed to name it.
 - An address gives the same house in every version, since addresses are shared and moves are saved under them. New or changed houses need new ids.
 
 ## What's proved
 
-These hold for any house and any pump, so long as memory doesn't run out.
+These hold for any house and any move, so long as memory doesn't run out.
 
-The house (plan.stet, house.stet and pump.stet):
+The house (plan.stet, house.stet, stock.stet, move.stet and settle.stet):
 
 - A grid has a wall between every two neighbors.
 - The loads total the building's weight, none is negative, and each is the jack's share of its walls plus the furniture above it. Heights are whole numbers by their type.
-- The lift itself, before anything rolls, raises just that jack by one notch. It never lightens that jack or adds to another's load, and it lightens each neighbor unless their wall is too steep for a notch to matter.
-- At each step after that, nothing rises, a footing sinks only if it's overloaded, a wall cracks only if it's past its limit, no crack heals, and furniture only rolls downhill.
-- A wall ends up cracked just if it was already, or was past its limit at any moment of the pump.
+- The chocks and cribs in the house and on the cart add up to what the house came with. A footing's strength is its soil's, and 3 more if it's cribbed.
+- A move can be made just when the rules above allow it, and a house with no cart takes only pumps.
+- The move itself, before anything rolls, changes just the one jack, chock or crib that it names. A lift never lightens its jack or adds to another's load, and it lightens each neighbor unless their wall is too steep for a notch to matter.
+- A chocked piece never moves. No chock comes out unless it's pulled, and no crib comes out at all.
+- At each step after the move itself, nothing rises, a footing sinks only under more than its strength, crib included, a wall cracks only if it's past its limit, no crack heals, and furniture only rolls downhill.
+- A wall ends up cracked just if it was already, or was past its limit at any moment of the move.
 - Things crack, roll and sink in the order given above. Overloaded footings above the bedrock all sink together, and a tie between corners goes to the first one clockwise.
-- Pumping a jack that can go up never panics, and the house always comes to rest. By then every wall that's past its limit is cracked, every piece is in a lowest corner of its room, and no footing above the bedrock is overloaded.
+- A move that can be made never panics, and the house always comes to rest. By then every wall that's past its limit is cracked, every piece that isn't chocked is in a lowest corner of its room, and no footing above the bedrock is overloaded.
+- While its walls are within their limits, no jack carries more than the bound by which the foreman tells that a footing can't sink.
 
-Playing it (outcome.stet, job.stet and progress.stet):
+Playing it (outcome.stet, wording.stet, job.stet and progress.stet):
 
-- Working a pump out ahead of time, or replaying it, gives just what making it gives. A pump counts as harmful just if it cracks a wall or sinks a footing. That a forecast or a report is of the right pump, and says the right things about it, is only tested, and so are the hints.
-- An attempt is always what its own pumps lead to from its job's start, so replaying them gives it back exactly. That's a rule of its type, and so covers the attempt on the page and all that Undo brings back. Going back several pumps, as Restart does, keeps just the earlier ones.
+- Working a move out ahead of time, or replaying it, gives just what making it gives. A move counts as harmful just if it cracks a wall or sinks a footing, and letting a jack down isn't sinking. That a forecast or a report is of the right move, and says the right things about it, is only tested, and so are the hints.
+- A move that can't be made, or any move in a level house, leaves the attempt as it was. That the page then gives the right reason, and leaves Redo alone, is only tested.
+- An attempt is always what its own moves lead to from its job's start, so replaying them gives it back exactly. That's a rule of its type, and so covers the attempt on the page and all that Undo brings back. Going back several moves, as Restart does, keeps just the earlier ones.
 - Stars are given exactly as described above, for the job's par. That par is right is only tested.
-- Recording an attempt keeps its pumps exactly, or clears them if the house is level, and keeps the better of its old and new stars. It changes nothing about any other house. That the page records each move is only tested.
+- Recording an attempt keeps its moves exactly, or clears them if the house is level, and keeps the better of its old and new stars. It changes nothing about any other house. That the page records each move is only tested.
 
 ## What's checked as it runs
 
-- A plan's walls join only neighbors, and a house has one height for each jack, one corner for each piece and one crack or none for each wall.
+- A plan's walls join only neighbors, and a house has one height for each jack, one corner for each piece, one crack or none for each wall, and a place for a chock at each piece and for a crib at each jack.
 - Saved progress that can't be read is set aside, and the player isn't told.
 
 ## What's only tested
 
-- That each house on the street, and each made-up one that's tried, has a whole grid with no wall twice, has its furniture in real rooms, and starts whole and at rest.
+- That each house on the two streets, and each made-up one that's tried, has a whole grid with no wall twice, has its furniture in real rooms, and starts whole and at rest.
 - That par on the twelve houses can be reached and can't be beaten without a crack. A test tries every sequence of pumps.
-- That a made-up house can be leveled in par. That's tried on generated seeds. Nothing rules out beating its par, though a full search, run once, found no shorter way in plots 1 to 9999, or in the days of 2027 to 2036.
+- That the same is so on Quarry Road, that no house there earns three stars by pumps alone, and that three need both a chock and a crib. Those tests try every sequence of moves that has enough left to level the house.
+- That a yard can be leveled in par, by a way that uses a chock or a crib. That's tried on generated seeds. The builder looks for a yard whose par can't be beaten, and settles for one that can if it finds none. In yards 1 to 100 it didn't have to.
+- That a plot or a day can be leveled in par. That's tried on generated seeds. Nothing rules out beating its par, though a full search, run once, found no shorter way in plots 1 to 9999, or in the days of 2027 to 2036.
 - That the address always names the house on the page, which another `tested claim` checks.
-- That addresses keep their houses. addresses.tests records the twelve, a hundred plots, a hundred days and the extremes of each, and checks three of them on the page.
-- That following the hints earns three stars, on the street and in made-up houses. In twelve houses, a full search checks that the foreman names a good pump whenever there is one, and in five that he takes back no more than he must. He could miss a way that leaves the house lower than his own would, but none of the street's houses, or of those plots and days, has one within par.
-- That the page saves each move and reads it back, passing over saved pumps that don't fit. After every event in a page test, a `tested claim` in game.stet checks that the attempt is what's saved, and saving.tests compares long sessions with plain lists of pumps. test/killed-browser.mjs kills Chromium three seconds after a move. If two tabs save within a few milliseconds, the browser may still lose one move.
+- That addresses keep their houses. addresses.tests records both streets, a hundred plots, days and yards and the extremes of each, and checks five of them on the page.
+- That following the hints earns three stars, on both streets and in made-up houses. In fifteen houses, a full search checks that the foreman names a good move whenever there is one. In five on Crooked Lane, all of Quarry Road and eight yards, sampled games check that he takes back no more than he must. Where there's no cart, he could miss a way that leaves the house lower than his own would, but none of Crooked Lane's houses, or of those plots and days, has one within par.
+- That a hint comes within a second. test/quick-hints.mjs times it in Chromium, after 10,000 moves, and in the hardest positions that a sampling of Quarry Road and of yards 0 to 9999 found. The slowest took about a tenth of a second. The search has no limit of its own, so a new house with many footings that can sink needs timing.
+- That the page saves each move and reads it back, passing over saved moves that don't fit. After every event in a page test, a `tested claim` in game.stet checks that the attempt is what's saved, and saving.tests compares long sessions with plain lists of moves. test/killed-browser.mjs kills Chromium three seconds after a move. If two tabs save within a few milliseconds, the browser may still lose one move.
 - All else that the page shows and does: the plan, the cutaway, the forecasts, Undo and the keys. Tests play the sounds without an error, but nobody has listened to them.
 
 ## The code
@@ -87,11 +100,11 @@ It's all in site/src, where a view's styles are in the .css file of the same nam
 
 | Files | What they have |
 |-|-|
-| plan, house, pump | The rules, and the claims about them |
-| job, outcome, progress | Attempts, stars, the words for what a pump did, and what's saved |
-| street, survey, builder, foreman | The twelve houses, those that are made up, and the hints |
-| game, keys, sound | The page's state |
-| app, blueprint, commentary, verdict, houses, help, stars | The panel and the dialogs |
+| plan, house, stock, move, settle | The rules, and the claims about them |
+| job, outcome, wording, progress | Attempts, stars, the words for a move and what it did, and what's saved |
+| street, quarry, survey, builder, yard, foreman | The two streets, those that are made up, and the hints |
+| game, tool, keys, sound | The page's state |
+| app, kit, blueprint, commentary, verdict, houses, help, stars | The panel and the dialogs |
 | scene, pose, motion, cutaway, jacks, walls, door, roof, furniture, scenery | The cutaway |
 
-The page uses Stet's look, icons, dialog, shortcuts and extra/undo. It leaves out four parts that might have fitted. Toasts and tooltips would cover the plan, so reports and forecasts have a place of their own beside it. widgets/list_keys moves along one axis, and the jacks are a grid. extra/zoomable isn't needed, since the whole house is always in view and the plan has the detail.
+The page uses Stet's look, icons, dialog, shortcuts and extra/undo. It leaves out five parts that might have fitted. Toasts and tooltips would cover the plan, so reports and forecasts have a place of their own beside it. widgets/list_keys moves along one axis, and the jacks are a grid. widgets/tabs switches between panels, and the tools have none, so they're the look's segmented buttons. extra/zoomable isn't needed, since the whole house is always in view and the plan has the detail.
