@@ -53,8 +53,10 @@ view Page() {
         if game.shown.plan.has_cart() { <Kit/> }
         <Blueprint house={game.shown}/>
         <Tools/>
-        <Refusal/>
         if game.is_level { <Verdict on.browse={@open_dialog = :houses}/> } else { <Commentary/> }
+
+        // This comes last, so that it moves no button from under a finger when it goes.
+        <Refusal/>
       </div>
     </main>
     if @open_dialog == :houses { <HousePicker on.close={@open_dialog = none}/> }

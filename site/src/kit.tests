@@ -220,3 +220,16 @@ test "with the sound on, each new move plays out" {
   click_each(tab, "Chock the piano, Pull the piano's chock, Crib, Crib B2, Let down, Let C2 down")
   expect tally(tab).starts_with("4 7 ") and tab.browser_messages() == []
 }
+
+test "the tap after a refusal isn't lost as the reason goes away" {
+  set_time_limit(2m)
+  tab = open_touch_screen("/?house=soft-corner")
+  tab.resize(390, 1000)
+  tab.set_frame_rate(2)
+  for label in ["Crib", "Crib C1", "Hint"] { tab.tap(label) }
+  place = tab.bounding_box("Take back 1 move").y
+  tab.tap("Crib A2")
+  expect tab.count(role(:alert)) == 1 and tab.bounding_box("Take back 1 move").y == place
+  tab.tap("Take back 1 move")
+  expect tally(tab).starts_with("0 5 ")
+}
