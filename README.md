@@ -4,7 +4,7 @@ A puzzle in a web page. An old house has settled unevenly, and you pump the jack
 
 Click a jack, on the plan or under the house, to raise it a notch. Point at one first to see what that would do. A level house earns a star, whole plaster a second, and keeping to par a third. There are twelve houses on Crooked Lane, a new one each day, and more at random, each with its own address. Undo and hints are free, and progress is kept in the browser. The arrow keys and Enter work on the plan, and Z, Y, R and H are Undo, Redo, Restart and Hint.
 
-The eight houses on Quarry Road, and the random yards, come with a cart. There, Pump, Let down and Crib (P, L and C) choose what a click on a jack does, and a click on a piece of furniture chocks it or pulls its chock.
+The eight houses on Quarry Road, and the random yards, come with a cart. There, Pump, Let down and Crib (P, L and C) choose what a click on a jack does, and a click on a piece of furniture chocks it or pulls its chock. With Crib in hand, a click on a footing that has a crib takes that crib back.
 
 It's written in Stet, whose pages are experimental, and has been tried only in Chromium. These need Node 22.15 or later:
 
@@ -12,6 +12,10 @@ It's written in Stet, whose pages are experimental, and has been tried only in C
     stet test --scripts    # some tests need Chromium
     stet prove
     stet release           # writes the site to site/dist
+
+## Open question
+
+Should a crib that has held its footing up come back too? The ticket speaks of a wasted one. Without a crib that has done work, the moves made since would have left another house, so they couldn't stand. And if the house were kept as it is, the crib would have been used for nothing, and par could be beaten. So for now that crib stays in, and the page says why.
 
 ## The rules
 
@@ -26,12 +30,16 @@ On Quarry Road, and in the yards (`?house=yard-N`), a house comes with a cart of
 - A jack can be let down a notch, never below 0. Its footing stays put, so that isn't sinking, or harm.
 - A piece can be chocked, with a chock from the cart. A chocked piece never moves, and weighs on the jack under its corner.
 - A chock can be pulled, and goes back on the cart.
-- A footing can be cribbed, once, with a crib from the cart. Its marked strength goes up by 3 tonnes, and the crib stays in unless the move is taken back.
+- A footing can be cribbed with a crib from the cart, and holds only one. Its marked strength goes up by 3 tonnes.
+- A wasted crib can be taken back, unless the house is level. It returns to the cart, its footing is marked with the soil's own strength, and laying it no longer counts. The moves made since stand, and nothing else in the house changes.
+- Taking a crib back isn't a move, and costs no star. It's one step for Undo and Redo, and Undo restores exactly the house, the cart and the tally.
 - Chocks and cribs weigh nothing. Those in the house and those on the cart always add up to what the house came with.
 - Every move is followed by cracks, rolls and sinkings as a pump is, and counts as one toward par. A level house is finished, even with chocks in.
-- A move that can't be made says why, and changes nothing, not even Redo.
+- A move that can't be made, or a crib that can't be taken back, says why, and changes nothing, not even Redo.
 - On Quarry Road, par is the fewest moves that level the house without a crack. A yard can always be leveled in par without a crack, by a way that uses a chock or a crib.
 - A hint may name any move, and comes within a second. Following the hints earns three stars.
+
+In every house, on a phone of 390 by 800, the report of a move is in view along with the whole plan.
 
 Decided here, where the brief is silent:
 
@@ -41,11 +49,12 @@ Decided here, where the brief is silent:
 - After a move, walls crack, then furniture rolls, and then every overloaded footing sinks a notch. That repeats until nothing sinks. So a wall cracks if it's ever past its limit, even if its jack sinks straight back.
 - A house opens with Pump in hand. The tool then stays until another is picked, or a hint hands over the one that it needs. It isn't saved, and picking one isn't a move.
 - A crib doesn't change the color of its soil.
+- A crib is wasted if the other moves, made without it, lead to the same house. So one that has kept its footing from sinking stays in, even once the load has moved on. Undo still takes it out.
 - A crack doesn't end the game, and doesn't heal. A door is free just when its wall's two jacks are at the same height.
-- Every move, Undo, Redo and Restart is saved at once, and each house keeps its own moves and its best stars. A house that was leveled starts afresh when it's next opened.
+- Every move, Undo, Redo, Restart and taking back of a crib is saved at once, and each house keeps its own moves and its best stars. A house that was leveled starts afresh when it's next opened.
 - What's saved outlasts a browser that's killed. Earlier versions kept progress in another place. It's carried on from there, but they can't see what's been played since.
 - The version before Quarry Road can read what this one saves. If it saves, it keeps every star, but drops a half-played house in which there's any move but a pump.
-- If a house is open in two tabs, each follows the other's moves. When it does, it loses its Redo, and can no longer undo a Restart. Once one tab levels the house, the other starts it afresh.
+- If a house is open in two tabs, each follows the other's moves. When it does, it loses its Redo, and can no longer undo a Restart or the taking back of a crib. A reload does the same. Once one tab levels the house, the other starts it afresh.
 - An address that names no house opens the first that has no star, on Crooked Lane and then on Quarry Road, and is then changed to name it.
 - An address gives the same house in every version, since addresses are shared and moves are saved under them. New or changed houses need new ids.
 
