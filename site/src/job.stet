@@ -2,6 +2,7 @@
 import ./house { House }
 import ./move { Move, can_make }
 import ./outcome { Outcome }
+import ./plan { Jack }
 import ./settle { Beat, play_out }
 
 pub type Paint = sage | rose | sky | butter | lilac
@@ -101,6 +102,18 @@ proof fn first_moves_can_be_made(start: House, moves: [Move], count: Int) {
   if count < moves.size {
     first_moves_can_be_made(start, moves[..moves.size - 1], count)
   }
+}
+
+// The attempt as if this footing had never been cribbed. There's none unless the crib was wasted,
+// which is when the other moves lead to the same house without it.
+pub fn Attempt.without_crib(self, jack: Jack) -> Attempt? {
+  if @house.is_level() or @house.cribs.placed.get(jack) != true { return none }
+
+  var house = copy @house
+  house.cribs.pull_out(jack)
+  others = @moves.filter(move => move != :crib(jack))
+  replayed = @job.replay(others)
+  if replayed.moves == others and replayed.house == house { replayed } else { none }
 }
 
 // What came of the last of these moves.
