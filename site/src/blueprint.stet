@@ -7,7 +7,7 @@ import ./kit { tool_icon }
 import ./move { can_make }
 import ./plan { Furniture, Jack, Plan }
 import ./tool { Target }
-import ./wording { capitalized, order }
+import ./wording { capitalized, order, take_back_order }
 
 pub view Blueprint(house: House) {
   plan = house.plan
@@ -28,8 +28,13 @@ pub view Blueprint(house: House) {
         <span>
           "Choose a jack to "
           <b>{game.tool.purpose}</b>
-          ", or furniture to "
-          <b>"chock or free it"</b>
+          if game.tool == :crib and house.cribs.placed.has(true) {
+            ", or a cribbed one to "
+            <b>"take its crib back"</b>
+          } else {
+            ", or furniture to "
+            <b>"chock or free it"</b>
+          }
         </span>
       </p>
     }
@@ -41,14 +46,18 @@ pub view Blueprint(house: House) {
   </div>
 }
 
-// A button that makes a move, and is named for the move that it would make now.
+// A button that makes a move or takes a crib back, and is named for what it would do now.
 view MoveButton(house: House, target: Target, children: view(), ...button) {
   move = game.move_at(target)
+  (label, is_possible) = match game.crib_at(target) {
+    some(jack) => (take_back_order(house, jack), game.can_take_crib_back(jack))
+    none => (order(house, move), not house.is_level() and can_make(house, move))
+  }
 
   <button
     ...
-    aria-label={capitalized(order(house, move))}
-    aria-disabled={house.is_level() or not can_make(house, move)}
+    aria-label={capitalized(label)}
+    aria-disabled={not is_possible}
     class.advised={game.is_advised(target)}
     class.aimed={game.aimed == target}
     on.click={
@@ -89,7 +98,8 @@ view JackButton(house: House, jack: Jack, load: Int) {
     <span class="height">{height}</span>
     <span class="load">"{load}/{strength}"</span>
     if plan.has_cart() {
-      <span class="tool"><Icon name={tool_icon(game.tool)}/></span>
+      icon = if game.crib_at(:jack(jack)) is none { tool_icon(game.tool) } else { icons.undo_2 }
+      <span class="tool"><Icon name={icon}/></span>
     }
     if game.forecast is some(forecast) {
       change = forecast.after().loads()[jack] - load

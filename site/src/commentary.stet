@@ -2,13 +2,15 @@
 import icons { Icon }
 import ./foreman { Advice }
 import ./game
-import ./wording { count_of_moves, order }
+import ./wording { count_of_moves, order, take_back_forecast, take_back_report }
 
 pub view Commentary() {
   <div class="commentary">
     <div role="status">
       if game.advice is some(advice) {
         <Hint advice={advice}/>
+      } else if game.crib_taken_back is some(jack) {
+        <p id="report">{take_back_report(game.shown, jack)}</p>
       } else if game.latest is some(latest) {
         <p id="report" class.harm={latest.does_harm()}>{latest.report()}</p>
       } else {
@@ -18,6 +20,8 @@ pub view Commentary() {
     if game.refusal is not none { return }
     if game.forecast is some(forecast) {
       <p id="forecast" class.harm={forecast.does_harm()}>{forecast.forecast()}</p>
+    } else if game.crib_to_take is some(jack) {
+      <p id="forecast">{take_back_forecast(game.shown, jack)}</p>
     } else if game.obstacle is some(reason) {
       <p id="forecast">{reason}</p>
     }

@@ -7,12 +7,13 @@ import ./house { House }
 import ./job { Attempt, Job }
 import ./move { Move }
 import ./outcome { Outcome }
+import ./plan { Jack }
 import ./progress { Progress }
 import ./settle { Beat, Event }
 import ./sound
 import ./street
 import ./tool { Target, Tool, tool_for }
-import ./wording { why_not }
+import ./wording { why_crib_stays, why_not }
 
 // Only `:unsent` outlasts a browser that's killed. Earlier versions saved in `:local`, and what
 // they left there stands in until the first save.
@@ -23,9 +24,15 @@ live saved =
 
 pub live progress = @saved.value
 
-pub var attempt = Attempt(street.jobs[0])
+// What Undo and Redo go between. Taking a crib back leaves no move to report, so it's noted here.
+data Step { attempt: Attempt, crib_taken_back: Jack? = none }
+
+var step = Step { attempt: Attempt(street.jobs[0]) }
+var history = undo.History<Step>.new()
+
+pub live attempt = @step.attempt
+pub live crib_taken_back = @step.crib_taken_back
 pub live job = @attempt.job
-var history = undo.History<Attempt>.new()
 
 // Page tests check this after every event, so it covers controls that are added later.
 tested claim @progress.has_saved(@attempt)
@@ -58,22 +65,41 @@ pub live forecast: Outcome? = if @playing is none and not @is_level and @aimed i
   none
 }
 
-// Why the move that was just tried couldn't be made.
-pub live refusal: Text? = match @refused {
-  none => none
-  some(_) if @attempt.house.is_level() and @job.start.plan.has_cart() =>
-    "The house is level, so it takes no more moves."
-  some(target) => why_not(@attempt.house, move_at(target))
+// For each footing, what taking its crib back would leave.
+live without_crib = List.filled_by(@attempt.house.heights.size, jack => @attempt.without_crib(jack))
+
+// The crib that's aimed at, if a click would take it back.
+pub live crib_to_take: Jack? = if @playing is none and @aimed is some(target) and crib_at(target) is some(jack) and can_take_crib_back(jack) {
+  jack
+} else {
+  none
 }
 
-// Why the move that's aimed at won't be.
+// Why what was just tried couldn't be done.
+pub live refusal: Text? = match @refused {
+  none => none
+  some(target) if crib_at(target) is not none => why_not_at(target)
+  some(_) if @attempt.house.is_level() and @job.start.plan.has_cart() =>
+    "The house is level, so it takes no more moves."
+  some(target) => why_not_at(target)
+}
+
+// Why what's aimed at won't be.
 pub live obstacle: Text? = if not @attempt.house.is_level() and @aimed is some(target) {
-  why_not(@attempt.house, move_at(target))
+  why_not_at(target)
 } else {
   none
 }
 
 pub fn move_at(target: Target) -> Move { @tool.move_at(@attempt.house, target) }
+pub fn crib_at(target: Target) -> Jack? { @tool.crib_at(@attempt.house, target) }
+
+fn why_not_at(target: Target) -> Text? {
+  jack = crib_at(target) else return why_not(@attempt.house, move_at(target))
+  if can_take_crib_back(jack) { none } else { why_crib_stays(@attempt.house, jack) }
+}
+
+pub fn can_take_crib_back(jack: Jack) -> Bool { @without_crib[jack] is not none }
 
 // Whether a click here would do as the foreman says.
 pub fn is_advised(target: Target) -> Bool { @advice == :make(move_at(target)) }
@@ -99,7 +125,7 @@ fn first_unsolved() -> Job {
 // Takes a job up where it was left, with its moves there to undo.
 fn open(chosen: Job) {
   stop_playing()
-  @attempt = Attempt(chosen)
+  @step = Step { attempt: Attempt(chosen) }
   @aimed = none
   @refused = none
   @advice = none
@@ -136,6 +162,11 @@ pub fn stop_aiming(target: Target) {
 }
 
 pub fn work_on(target: Target) {
+  if crib_at(target) is some(jack) {
+    take_crib_back(jack)
+    return
+  }
+
   beats = make_and_record(move_at(target))
   if beats.is_empty() {
     @refused = target
@@ -147,9 +178,11 @@ pub fn work_on(target: Target) {
 }
 
 fn make_and_record(move: Move) -> List<Beat> {
-  before = @attempt
-  beats = @attempt.make(move)
-  if not beats.is_empty() { @history.record(before) }
+  before = @step
+  beats = @step.attempt.make(move)
+  if beats.is_empty() { return beats }
+  @step.crib_taken_back = none
+  @history.record(before)
   beats
 }
 
@@ -185,17 +218,28 @@ fn jump() {
 }
 
 pub fn take_back() {
-  if @history.undo(edit @attempt) { jump() }
+  if @history.undo(edit @step) { jump() }
 }
 
 pub fn redo() {
-  if @history.redo(edit @attempt) { jump() }
+  if @history.redo(edit @step) { jump() }
 }
 
 // This is one step like any other, so Undo reverses it.
 pub fn take_back_several(count: Size) {
   earlier = @attempt.earlier(count)
-  @history.change(edit @attempt, it => it = earlier)
+  if count > 0 { @history.change(edit @step, it => it = Step { attempt: earlier }) }
+  jump()
+}
+
+// So is this.
+fn take_crib_back(jack: Jack) {
+  after = @without_crib[jack] else {
+    @refused = :jack(jack)
+    return
+  }
+
+  @history.change(edit @step, it => it = Step { attempt: after, crib_taken_back: jack })
   jump()
 }
 

@@ -102,14 +102,12 @@ test "a crib raises the strength wherever it's shown, and Play again puts it bac
   expect text_of(tab, "#cart") == "On the cart: 0 chocks, 1 crib"
 }
 
-test "a wasted crib can't be had again, and the hint is to take it back" {
+test "a wasted crib leaves none for the footing that needs it, and the hint is to take moves back" {
   tab = open_muted("/?house=soft-corner")
   click_each(tab, "Crib, Crib C1")
   expect text_of(tab, "#jack-2 .load") == "8/18"
   tab.click(css("#footing-3"))
   expect tab.texts(role(:alert)) == ["There's no crib on the cart."]
-  tab.click(css("#footing-2"))
-  expect tab.texts(role(:alert)) == ["C1 already has a crib."]
   click_each(tab, "Pump, Pump A2")
   expect text_of(tab, "#report") == "A2 goes up a notch and A2 sinks 1 notch under 9 tonnes."
   expect heights(tab) == "4 4 4 2 4 2" and tally(tab).starts_with("2 5 ")

@@ -21,6 +21,11 @@ pub fn Tool.move_at(self, house: House, target: Target) -> Move {
   }
 }
 
+// The footing whose crib a click would take back, in place of making a move.
+pub fn Tool.crib_at(self, house: House, target: Target) -> Jack? {
+  if self == :crib and target is :jack(jack) and house.cribs.placed[jack] { jack } else { none }
+}
+
 pub fn tool_for(move: Move) -> Tool? {
   match move {
     :pump(_) => Tool.pump

@@ -1,6 +1,7 @@
-// The words for each move.
+// The words for each move, and for taking a crib back.
 import ./house { House }
 import ./move { Move, can_make }
+import ./plan { Jack }
 
 // What to tell the crew, as in "let A1 down".
 pub fn order(house: House, move: Move) -> Text {
@@ -41,6 +42,32 @@ pub fn why_not(house: House, move: Move) -> Text? {
     :chock(_) => "There's no chock on the cart."
     :unchock(_) => "{name} isn't chocked."
   }
+}
+
+pub fn take_back_order(house: House, jack: Jack) -> Text {
+  "take back {house.plan.name_of(jack)}'s crib"
+}
+
+pub fn take_back_forecast(house: House, jack: Jack) -> Text {
+  "If {take_back_deed(house, jack)}, {take_back_effect(house, jack)}."
+}
+
+pub fn take_back_report(house: House, jack: Jack) -> Text {
+  "{take_back_deed(house, jack)}, so {take_back_effect(house, jack)}."
+}
+
+fn take_back_deed(house: House, jack: Jack) -> Text {
+  "{house.plan.name_of(jack)}'s crib is taken back to the cart"
+}
+
+fn take_back_effect(house: House, jack: Jack) -> Text {
+  "laying it no longer counts and {house.plan.name_of(jack)} bears {house.plan.strengths[jack]} tonnes"
+}
+
+// The reason to give for a crib that can't be taken back.
+pub fn why_crib_stays(house: House, jack: Jack) -> Text {
+  if house.is_level() { return "The house is level, so its cribs stay in." }
+  "{house.plan.name_of(jack)} would have sunk without its crib, so the crib stays in."
 }
 
 fn subject(house: House, move: Move) -> Text {
