@@ -44,6 +44,9 @@ pub view Help(on.close) {
       <Rule icon={icons.hash} title="Crib a footing">
         "with a crib from the cart, and it bears 3 tonnes more. A footing takes one crib, which stays in even if it sinks."
       </Rule>
+      <Rule icon={icons.undo_2} title="Take a wasted crib back">
+        "by choosing its footing with Crib in hand. It returns to the cart, laying it no longer counts, and the moves made since stand. That isn't a move, and costs no star. A crib stays in if its footing would have sunk without it, or once the house is level."
+      </Rule>
     </ul>
     <div class="wide-only">
       <p>

@@ -151,7 +151,13 @@ test "a hint hands over its tool, and marks a jack only while a click would foll
 test "the help explains the new moves, and lists their keys where they work" {
   tab = open_muted("/?house=soft-corner")
   tab.click("How to play")
-  for words in ["Let a jack down", "Chock a piece", "pull the chock", "Crib a footing"] {
+  for words in [
+    "Let a jack down",
+    "Chock a piece",
+    "pull the chock",
+    "Crib a footing",
+    "Take a wasted crib back",
+  ] {
     expect tab.has_text(css("dialog"), words)
   }
 

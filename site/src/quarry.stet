@@ -33,7 +33,7 @@ const surveys: List<Survey> = [
   Survey {
     id: "soft-corner",
     title: "Soft Corner",
-    brief: "A crib lets a footing bear three tonnes more. There's only one, and it stays where it's put.",
+    brief: "A crib lets a footing bear three tonnes more. There's only one, so put it where it's needed.",
     paint: :sage,
     heights: [[4, 4, 4], [2, 4, 2]],
     strengths: [[15, 18, 15], [8, 18, 15]],
