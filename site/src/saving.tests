@@ -181,16 +181,32 @@ fn expect_saved(tab: BrowserTab, model: Model) {
   }
 }
 
-type Step = move | solve | undo | redo | restart | pause | reload | change_house
+type Step = move | solve | undo | redo | restart | pause | reload | change_house | choose_crib
 
 // Moves, Undo and Redo are the likeliest, so that the history gets deep.
 const likely_steps: List<Step> = Step.all + [:move, :move, :move, :undo, :undo, :undo, :redo]
 
+// The moves once a footing has been chosen with Crib in hand.
+fn after_choosing(job: Job, moves: [Move], jack: Size) -> List<Move> {
+  at = moves.find(:crib(jack)) else return job.replay(moves + [Move.crib(jack)]).moves
+  others = moves[..at] + moves[at + 1..]
+  (was, now) = (job.replay(moves).house, job.replay(others))
+  is_wasted = now.moves == others
+    and (now.house.heights, now.house.corners, now.house.cracks)
+      == (was.heights, was.corners, was.cracks)
+  if is_wasted and not was.is_level() { others } else { moves.list() }
+}
+
 test "after any moves, the page and what it has saved agree with plain lists of moves" {
   set_time_limit(5m)
-  seed = each(0..12)
+  seed = each(0..14)
   var rng = random.new(seed)
-  ids = if seed < 8 { ["tilt-cottage", "organists-hut"] } else { ["belt-and-braces", "bog-end"] }
+  ids = match seed {
+    0..=7 => ["tilt-cottage", "organists-hut"]
+    8..=11 => ["belt-and-braces", "bog-end"]
+    else => ["soft-corner", "sawyers-row"]
+  }
+
   jobs = ids.map(id => street.job_named(id) else panic("no such job"))
   var model = Model { jobs: jobs.list() }
   tab = open_muted("/?house={ids[0]}")
@@ -207,6 +223,13 @@ test "after any moves, the page and what it has saved agree with plain lists of 
         jack = rng.below(job.start.heights.size)
         tab.click(css("#footing-{jack}"))
         model.change_to(job.replay(moves + [Move.pump(jack)]).moves)
+      }
+      :choose_crib => {
+        if not job.start.plan.has_cart() { continue }
+        cribbed = model.attempt().house.cribs.placed.find(true)
+        jack = cribbed else rng.below(job.start.heights.size)
+        make(tab, :crib(jack))
+        model.change_to(after_choosing(job, moves, jack))
       }
       :solve => {
         tab.press("r")
