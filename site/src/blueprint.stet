@@ -29,8 +29,8 @@ pub view Blueprint(house: House) {
           "Choose a jack to "
           <b>{game.tool.purpose}</b>
           if game.tool == :crib and house.cribs.placed.has(true) {
-            ", or a cribbed one to "
-            <b>"take its crib back"</b>
+            ", or a crib to "
+            <b>"take it back"</b>
           } else {
             ", or furniture to "
             <b>"chock or free it"</b>

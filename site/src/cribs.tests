@@ -31,8 +31,7 @@ test "a crib that's taken back can be used again, and costs no star" {
 
 test "the page says beforehand what taking a crib back will do, and afterwards what it did" {
   tab = with_c1_cribbed()
-  expect text_of(tab, "#prompt")
-    == "Choose a jack to crib it, or a cribbed one to take its crib back"
+  expect text_of(tab, "#prompt") == "Choose a jack to crib it, or a crib to take it back"
   expect tab.attribute("Take back C1's crib", "aria-disabled") == "false"
   tab.hover(css("#footing-2"))
   expect text_of(tab, "#forecast, .change")
