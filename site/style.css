@@ -95,16 +95,21 @@ main {
 /* On a narrow screen, the plan goes under the house. */
 @media (max-width: 860px) {
   .page { max-width: 620px; padding: 0 0.6rem 1rem; }
-  .masthead { padding: 0.4rem 0; }
+  .masthead { padding: 0.2rem 0; }
   .masthead h1 { font-size: 1.1rem; }
-  main { grid-template: "job" auto "scene" auto "panel" 1fr / minmax(0, 1fr); gap: 0.5rem; }
+  main { grid-template: "job" auto "scene" auto "panel" 1fr / minmax(0, 1fr); gap: 0.375rem; }
   .job h2 { margin: 0; font-size: 1.2rem; }
   .job p { font-size: 0.85rem; line-height: 1.3; }
-  .scene { position: relative; top: 0; height: clamp(220px, 35svh, 88vw); }
-  .panel { --room-for-plan: 65svh - 300px; gap: 0.5rem; }
+  .panel { --room-for-plan: 65svh - 300px; gap: 0.375rem; }
   .panel.with-cart { --room-for-plan: 70svh - 365px; }
-  .scene:has(+ .with-cart) { height: clamp(190px, 30svh, 88vw); }
+  .tally div { display: flex; flex: auto; align-items: baseline; justify-content: center; gap: 0.3rem; }
   .tally dd { font-size: 1.2rem; }
+
+  /* The scene gives way, so that at 390 by 800 the plan and a report of five lines fit under it. */
+  .scene { position: relative; top: 0; height: clamp(220px, min(35svh, 100svh - 535px), 88vw); }
+  .scene:has(+ .three-rows) { height: clamp(220px, min(35svh, 100svh - 560px), 88vw); }
+  .scene:has(+ .with-cart) { height: clamp(190px, min(30svh, 100svh - 580px), 88vw); }
+  .scene:has(+ .with-cart.three-rows) { height: clamp(180px, min(30svh, 100svh - 620px), 88vw); }
 }
 
 @media (prefers-reduced-motion: reduce) {

@@ -48,7 +48,11 @@ view Page() {
         <p>{game.job.brief}</p>
       </hgroup>
       <div class="scene"><Scene key={game.job.id}/></div>
-      <div class="panel" class.with-cart={game.shown.plan.has_cart()}>
+      <div
+        class="panel"
+        class.with-cart={game.shown.plan.has_cart()}
+        class.three-rows={game.shown.plan.rows() == 3}
+      >
         <Tally/>
         if game.shown.plan.has_cart() { <Kit/> }
         <Blueprint house={game.shown}/>

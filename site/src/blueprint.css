@@ -11,7 +11,7 @@
 
 /* Everything is sized in hundredths of a bay, so that any house fits the panel. */
 .grid {
-  --tallest-bay: clamp(88px, (var(--room-for-plan)) / (var(--deep) + 0.8), 132px);
+  --tallest-bay: clamp(var(--least-bay, 88px), (var(--room-for-plan)) / (var(--deep) + 0.8), 132px);
   --bay: min(100cqw / (var(--across) + 0.8), var(--tallest-bay));
   --unit: calc(var(--bay) / 100);
   position: relative;
@@ -174,6 +174,11 @@ button.piece::before { content: ""; position: absolute; inset: calc(50% - 22px);
 }
 .legend:has(+ .legend) { padding-bottom: 0.1rem; text-align: center; }
 .legend b { color: white; }
+
+@media (max-width: 860px) {
+  .grid { --least-bay: 84px; }
+  .legend { padding-bottom: 0.3rem; }
+}
 
 @keyframes tremble { from { rotate: -9deg; } to { rotate: 9deg; } }
 @keyframes beckon { from { box-shadow: 0 0 0 3px #ffe08a; } }

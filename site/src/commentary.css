@@ -4,7 +4,11 @@ p { margin: 0; padding-left: 0.7rem; border-left: 3px solid var(--border); }
 .harm { border-color: var(--destructive); color: var(--destructive); }
 #forecast { font-style: italic; }
 
-/* On a small screen, its place is below the fold. */
+@media (max-width: 860px) {
+  p { font-size: 0.8rem; line-height: 1.2; }
+}
+
+/* On a small screen, its place may be below the fold. */
 .refusal {
   position: sticky;
   bottom: 0.5rem;

@@ -200,7 +200,7 @@ test "every move can be made by touch on a phone, and leaves no forecast behind"
 
   expect heights(tab) == "4 4 4 5 4 2 3 3 3" and tally(tab).starts_with("5 10 ")
 
-  // The reason for a refusal is in sight, though the reports are below the fold.
+  // The reason for a refusal is in sight, though its place is below the fold.
   tab.tap("Crib")
   tab.tap("Crib A1")
   expect tab.texts(role(:alert)) == ["There's no crib on the cart."]
