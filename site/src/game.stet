@@ -69,7 +69,10 @@ pub live forecast: Outcome? = if @playing is none and not @is_level and @aimed i
 live without_crib = List.filled_by(@attempt.house.heights.size, jack => @attempt.without_crib(jack))
 
 // The crib that's aimed at, if a click would take it back.
-pub live crib_to_take: Jack? = if @playing is none and @aimed is some(target) and crib_at(target) is some(jack) and can_take_crib_back(jack) {
+pub live crib_to_take: Jack? = if @playing is none
+    and @aimed is some(target)
+    and crib_at(target) is some(jack)
+    and can_take_crib_back(jack) {
   jack
 } else {
   none
@@ -228,7 +231,10 @@ pub fn redo() {
 // This is one step like any other, so Undo reverses it.
 pub fn take_back_several(count: Size) {
   earlier = @attempt.earlier(count)
-  if count > 0 { @history.change(edit @step, it => it = Step { attempt: earlier }) }
+  if count > 0 {
+    @history.change(edit @step, it => it = Step { attempt: earlier })
+  }
+
   jump()
 }
 

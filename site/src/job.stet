@@ -3,7 +3,7 @@ import ./house { House }
 import ./move { Move, can_make }
 import ./outcome { Outcome }
 import ./plan { Jack }
-import ./settle { Beat, play_out }
+import ./settle { Beat, chocks_and_cribs_hold, play_out }
 
 pub type Paint = sage | rose | sky | butter | lilac
 
@@ -107,13 +107,65 @@ proof fn first_moves_can_be_made(start: House, moves: [Move], count: Int) {
 // The attempt as if this footing had never been cribbed. There's none unless the crib was wasted,
 // which is when the other moves lead to the same house without it.
 pub fn Attempt.without_crib(self, jack: Jack) -> Attempt? {
+  spec rest = @moves.filter(move => move != :crib(jack))
+  claim (result is not none)
+    == (not @house.is_level()
+      and @house.cribs.placed.get(jack) == true
+      and played(@job.start, rest) is some(other)
+      and is_uncribbed(@house, jack, other))
+
+  // Laying the crib no longer counts, and every other move stands.
+  claim if result is some(after) {
+    identical(after.job, @job) and after.moves == rest and after.moves.size == @moves.size - 1
+  }
+
+  // Nothing sinks, rolls, cracks or heals, and no star is won or lost.
+  claim if result is some(after) {
+    is_uncribbed(@house, jack, after.house) and after.stars(@job.par()) == @stars(@job.par())
+  }
+
   if @house.is_level() or @house.cribs.placed.get(jack) != true { return none }
 
   var house = copy @house
   house.cribs.pull_out(jack)
   others = @moves.filter(move => move != :crib(jack))
   replayed = @job.replay(others)
+  proof cribs_are_laid_once(@job.start, @moves, jack)
+  proof cribs_are_laid_once(@job.start, replayed.moves, jack)
   if replayed.moves == others and replayed.house == house { replayed } else { none }
+}
+
+// One crib has gone from its footing to the cart, and nothing else has changed.
+spec fn is_uncribbed(before: House, jack: Jack, after: House) -> Bool {
+  identical(after.plan, before.plan)
+    and identical(after, House { ..before, cribs: after.cribs })
+    and after.cribs.on_cart == before.cribs.on_cart + 1
+    and every other, was_cribbed in before.cribs.placed {
+      after.cribs.placed[other] == (was_cribbed and other != jack)
+    }
+}
+
+// A crib that wasn't there at the start was laid by just one move.
+proof fn cribs_are_laid_once(start: House, moves: [Move], jack: Jack) {
+  require played(start, moves) is not none
+  claim played(start, moves) is some(house)
+    and moves.count(move => move == :crib(jack)) + cribs_under(start, jack)
+      == cribs_under(house, jack)
+
+  if moves.size > 0 {
+    cribs_are_laid_once(start, moves[..moves.size - 1], jack)
+    if played(start, moves[..moves.size - 1]) is some(before) {
+      chocks_and_cribs_hold(
+        before,
+        moves[moves.size - 1],
+        play_out(before, moves[moves.size - 1]).size - 1,
+      )
+    }
+  }
+}
+
+spec fn cribs_under(house: House, jack: Jack) -> Int {
+  if house.cribs.placed.get(jack) == true { 1 } else { 0 }
 }
 
 // What came of the last of these moves.
