@@ -49,7 +49,7 @@ Decided here, where the brief is silent:
 - After a move, walls crack, then furniture rolls, and then every overloaded footing sinks a notch. That repeats until nothing sinks. So a wall cracks if it's ever past its limit, even if its jack sinks straight back.
 - A house opens with Pump in hand. The tool then stays until another is picked, or a hint hands over the one that it needs. It isn't saved, and picking one isn't a move.
 - A crib doesn't change the color of its soil.
-- A crib is wasted if the other moves, made without it, lead to the same house. So one that has kept its footing from sinking stays in, even once the load has moved on. Undo still takes it out.
+- A crib is wasted if the other moves, made without it, lead to the same house. So one that has kept its footing from sinking stays in, even once the load has moved on, unless the house has come to the same state anyway. Undo still takes it out.
 - A crack doesn't end the game, and doesn't heal. A door is free just when its wall's two jacks are at the same height.
 - Every move, Undo, Redo, Restart and taking back of a crib is saved at once, and each house keeps its own moves and its best stars. A house that was leveled starts afresh when it's next opened.
 - What's saved outlasts a browser that's killed. Earlier versions kept progress in another place. It's carried on from there, but they can't see what's been played since.
@@ -69,7 +69,7 @@ The house (plan.stet, house.stet, stock.stet, move.stet and settle.stet):
 - The chocks and cribs in the house and on the cart add up to what the house came with. A footing's strength is its soil's, and 3 more if it's cribbed.
 - A move can be made just when the rules above allow it, and a house with no cart takes only pumps.
 - The move itself, before anything rolls, changes just the one jack, chock or crib that it names. A lift never lightens its jack or adds to another's load, and it lightens each neighbor unless their wall is too steep for a notch to matter.
-- A chocked piece never moves. No chock comes out unless it's pulled, and no crib comes out at all.
+- A chocked piece never moves. No chock comes out unless it's pulled, and no move takes a crib out.
 - At each step after the move itself, nothing rises, a footing sinks only under more than its strength, crib included, a wall cracks only if it's past its limit, no crack heals, and furniture only rolls downhill.
 - A wall ends up cracked just if it was already, or was past its limit at any moment of the move.
 - Things crack, roll and sink in the order given above. Overloaded footings above the bedrock all sink together, and a tie between corners goes to the first one clockwise.
@@ -81,6 +81,7 @@ Playing it (outcome.stet, wording.stet, job.stet and progress.stet):
 - Working a move out ahead of time, or replaying it, gives just what making it gives. A move counts as harmful just if it cracks a wall or sinks a footing, and letting a jack down isn't sinking. That a forecast or a report is of the right move, and says the right things about it, is only tested, and so are the hints.
 - A move that can't be made, or any move in a level house, leaves the attempt as it was. That the page then gives the right reason, and leaves Redo alone, is only tested.
 - An attempt is always what its own moves lead to from its job's start, so replaying them gives it back exactly. That's a rule of its type, and so covers the attempt on the page and all that Undo brings back. Going back several moves, as Restart does, keeps just the earlier ones.
+- A crib can be taken back just if it's there, the house isn't level, and the other moves lead to the same house without it. Then the tally is one less, the other moves keep their order, that crib is on the cart, and nothing else in the house has changed, nor its stars. The code finds this out each time, by replaying the other moves.
 - Stars are given exactly as described above, for the job's par. That par is right is only tested.
 - Recording an attempt keeps its moves exactly, or clears them if the house is level, and keeps the better of its old and new stars. It changes nothing about any other house. That the page records each move is only tested.
 
@@ -97,6 +98,8 @@ Playing it (outcome.stet, wording.stet, job.stet and progress.stet):
 - That a yard can be leveled in par, by a way that uses a chock or a crib. That's tried on generated seeds. The builder looks for a yard whose par can't be beaten, and settles for one that can if it finds none. In yards 1 to 100 it didn't have to.
 - That a plot or a day can be leveled in par. That's tried on generated seeds. Nothing rules out beating its par, though a full search, run once, found no shorter way in plots 1 to 9999, or in the days of 2027 to 2036.
 - That the address always names the house on the page, which another `tested claim` checks.
+- That a crib whose footing never carried more than its soil bears can always be taken back, until the house is level. That's tried on random games in the five houses of Quarry Road that have cribs. cribs.tests and saving.tests check what the page does about taking one back: its words, that a refusal leaves Redo alone, and that Undo restores the house, the cart and the tally.
+- That the report is in view at 390 by 800. phone.tests checks in Chromium that both streets, and each shape of made-up house, leave room for five lines, and plays five very long reports. The longest that random games in some 3,000 houses gave takes five. Other fonts, or larger text, may need more room.
 - That addresses keep their houses. addresses.tests records both streets, a hundred plots, days and yards and the extremes of each, and checks five of them on the page.
 - That following the hints earns three stars, on both streets and in made-up houses. In fifteen houses, a full search checks that the foreman names a good move whenever there is one. In five on Crooked Lane, all of Quarry Road and eight yards, sampled games check that he takes back no more than he must. Where there's no cart, he could miss a way that leaves the house lower than his own would, but none of Crooked Lane's houses, or of those plots and days, has one within par.
 - That a hint comes within a second. test/quick-hints.mjs times it in Chromium, after 10,000 moves, and in the hardest positions that a sampling of Quarry Road and of yards 0 to 9999 found. The slowest took about a tenth of a second. The search has no limit of its own, so a new house with many footings that can sink needs timing.
@@ -110,7 +113,7 @@ It's all in site/src, where a view's styles are in the .css file of the same nam
 | Files | What they have |
 |-|-|
 | plan, house, stock, move, settle | The rules, and the claims about them |
-| job, outcome, wording, progress | Attempts, stars, the words for a move and what it did, and what's saved |
+| job, outcome, wording, progress | Attempts, taking a crib back, stars, the words for a move and what it did, and what's saved |
 | street, quarry, survey, builder, yard, foreman | The two streets, those that are made up, and the hints |
 | game, tool, keys, sound | The page's state |
 | app, kit, blueprint, commentary, verdict, houses, help, stars | The panel and the dialogs |
