@@ -60,30 +60,32 @@ Decided here, where the brief is silent:
 
 ## What's proved
 
-These hold for any house and any move, so long as memory doesn't run out.
+These hold for any house and any move, so long as memory doesn't run out. They're about the rules, and not the page. That a click or a key does the right thing, that Undo and Redo go to the right step, that the page shows and says the right things, and that the browser keeps what's saved are all only tested. So are par and the hints.
 
 The house (plan.stet, house.stet, stock.stet, move.stet and settle.stet):
 
 - A grid has a wall between every two neighbors.
-- The loads total the building's weight, none is negative, and each is the jack's share of its walls plus the furniture above it. Heights are whole numbers by their type.
+- The loads total the building's weight, none is negative, and each is the jack's share of its walls plus the furniture above it. Heights are always whole notches.
 - The chocks and cribs in the house and on the cart add up to what the house came with. A footing's strength is its soil's, and 3 more if it's cribbed.
 - A move can be made just when the rules above allow it, and a house with no cart takes only pumps.
-- The move itself, before anything rolls, changes just the one jack, chock or crib that it names. A lift never lightens its jack or adds to another's load, and it lightens each neighbor unless their wall is too steep for a notch to matter.
+- Until something cracks, rolls or sinks, a move changes just the one jack, chock or crib that it names.
+- Until something rolls or sinks, a pump never lightens its own jack or adds to another's load. It lightens each neighbor, unless their wall is too steep for a notch to matter.
 - A chocked piece never moves. No chock comes out unless it's pulled, and no move takes a crib out.
-- At each step after the move itself, nothing rises, a footing sinks only under more than its strength, crib included, a wall cracks only if it's past its limit, no crack heals, and furniture only rolls downhill.
+- As the house settles after a move, nothing rises, a footing sinks only under more than its strength, crib included, and furniture only rolls downhill.
 - A wall ends up cracked just if it was already, or was past its limit at any moment of the move.
 - Things crack, roll and sink in the order given above. Overloaded footings above the bedrock all sink together, and a tie between corners goes to the first one clockwise.
-- A move that can be made never panics, and the house always comes to rest. By then every wall that's past its limit is cracked, every piece that isn't chocked is in a lowest corner of its room, and no footing above the bedrock is overloaded.
-- While its walls are within their limits, no jack carries more than the bound by which the foreman tells that a footing can't sink.
+- A move that can be made never crashes, and the house always comes to rest. By then every wall that's past its limit is cracked, every piece that isn't chocked is in a lowest corner of its room, and no footing above the bedrock is overloaded.
+- The hints use a figure for the most that each jack could carry. No jack carries more while all the walls are within their limits.
 
 Playing it (outcome.stet, wording.stet, job.stet and progress.stet):
 
-- Working a move out ahead of time, or replaying it, gives just what making it gives. A move counts as harmful just if it cracks a wall or sinks a footing, and letting a jack down isn't sinking. That a forecast or a report is of the right move, and says the right things about it, is only tested, and so are the hints.
-- A move that can't be made, or any move in a level house, leaves the attempt as it was. That the page then gives the right reason, and leaves Redo alone, is only tested.
-- An attempt is always what its own moves lead to from its job's start, so replaying them gives it back exactly. That's a rule of its type, and so covers the attempt on the page and all that Undo brings back. Going back several moves, as Restart does, keeps just the earlier ones.
-- A crib can be taken back just if it's there, the house isn't level, and the other moves lead to the same house without it. Then the tally is one less, the other moves keep their order, that crib is on the cart, and nothing else in the house has changed, nor its stars. The code finds this out each time, by replaying the other moves.
-- Stars are given exactly as described above, for the job's par. That par is right is only tested.
-- Recording an attempt keeps its moves exactly, or clears them if the house is level, and keeps the better of its old and new stars. It changes nothing about any other house. That the page records each move is only tested.
+- Working a move out ahead of time, or replaying it, gives just what making it gives. A move counts as harmful just if it cracks a wall or sinks a footing, and letting a jack down isn't sinking.
+- A move that can't be made, or any move in a level house, changes neither the house nor the tally.
+- The house is always just what the moves in the tally lead to from its start, even after Undo or taking a crib back. Going back several moves, as Restart does, keeps just the earlier ones.
+- A crib can be taken back just if it's there, the house isn't level, and the other moves lead to the same house without it. That's checked each time, by replaying them.
+- Taking a crib back puts it on the cart, and changes nothing else in the house. The tally is one less, and the other moves keep their order.
+- A level house earns one star, two if no wall is cracked, and three if the tally is also within par.
+- What's handed to the browser to save has the house's moves exactly, or none if it's level, and the better of its old and new stars. Every other house's moves and stars are as they were.
 
 ## What's checked as it runs
 
