@@ -13,10 +13,6 @@ It's written in Stet, whose pages are experimental, and has been tried only in C
     stet prove
     stet release           # writes the site to site/dist
 
-## Open question
-
-Should a crib that has held its footing up come back too? The ticket speaks of a wasted one. Without a crib that has done work, the moves made since would have left another house, so they couldn't stand. And if the house were kept as it is, the crib would have been used for nothing, and par could be beaten. So for now that crib stays in, and the page says why.
-
 ## The rules
 
 From SPEC.md:
