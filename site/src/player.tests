@@ -53,3 +53,11 @@ pub fn loads(tab: BrowserTab) -> Text {
 }
 
 pub fn stars_shown(tab: BrowserTab) -> Text? { tab.attribute(css(".verdict .stars"), "aria-label") }
+
+// What Houses says of Crooked Lane, as in "3 of 36 stars".
+pub fn stars_on_lane(tab: BrowserTab) -> Text {
+  tab.click("Houses")
+  earned = text_of(tab, "#earned")
+  tab.click("Close")
+  earned
+}

@@ -5,7 +5,7 @@ import test_tabs { BrowserTab, css, open_blank_tab, wait }
 import ./helpers { open_moves }
 import ./job { Attempt, Job }
 import ./move { Move }
-import ./player { click_each, heights, make, open_muted, pump, text_of }
+import ./player { click_each, heights, make, open_muted, pump, stars_on_lane, text_of }
 import ./progress { Progress }
 import ./street
 
@@ -123,6 +123,25 @@ test "until its first save, a tab follows one that's still running an earlier ve
   tab.store(:local, "progress", from_earlier_version)
   pump(tab, "B1")
   expect count_after_reload(tab) == "3"
+}
+
+test "a star that's won in an early version's tab counts, though today's has saved since" {
+  tab = open_blank_tab()
+  tab.store(:local, "progress", `{"stars":{"tilt-cottage":3},"unfinished":{}}`)
+  tab.visit("/?house=bog-end")
+  tab.click("Turn sound off")
+  pump(tab, "C1")
+  tab.store(:local, "progress", `{"stars":{"tilt-cottage":3,"plasterers-pride":3},"unfinished":{}}`)
+  expect count_after_reload(tab) == "1" and stars_on_lane(tab) == "6 of 36 stars"
+}
+
+test "the front page passes over the houses that were won in either version" {
+  tab = open_muted("/?house=plasterers-pride")
+  pump(tab, "A2 A2 A1 A2 A1 B1 B2 C2")
+  tab.visit("/?house=tilt-cottage")
+  tab.store(:local, "progress", `{"stars":{"tilt-cottage":3},"unfinished":{}}`, is_heard: false)
+  tab.visit("/")
+  expect tab.address() == "/?house=bog-end" and stars_on_lane(tab) == "6 of 36 stars"
 }
 
 test "two pumps on Bog End, saved before there were other moves, can still be undone" {
