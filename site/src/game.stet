@@ -24,6 +24,11 @@ live saved =
 
 pub live progress = @saved.value
 
+// No house has fewer stars than either version has saved for it.
+tested claim [@saved.value, @saved_earlier.value].all(kept =>
+  kept.stars.all((id, earned) => @progress.stars_for(id) >= earned)
+)
+
 // What Undo and Redo go between. Taking a crib back leaves no move to report, so it's noted here.
 data Step { attempt: Attempt, crib_taken_back: Jack? = none }
 

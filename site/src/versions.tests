@@ -1,0 +1,69 @@
+// One browser, in which today's page and a tab of an early version both save.
+import json
+import random
+import test_tabs { BrowserTab }
+import ./player { open_muted, pump, tally }
+import ./progress { Progress }
+import ./street
+
+with test_tabs
+
+// Ways to level the first two houses: the house's place on the street, its stars and the pumps.
+const wins: List<(Int, Int, Text)> = [
+  (0, 1, "B1 B1 B2 B2 A1 A2 C1 C1 C1 C2 C2 C2"),
+  (0, 2, "A1 A2 C1 C2 B1 B2 C1 C2 B1 B2 C1 C2"),
+  (0, 3, "C1 C2 B1 B2 C1 C2"),
+  (1, 3, "A2 A2 A1 A2 A1 B1 B2 C2"),
+]
+
+// As 68ec6e7 saves a win. It also leaves Bog End two pumps in.
+fn win_in_early_version(tab: BrowserTab, id: Str, stars: Int) {
+  var saved = json.decode<Progress>(tab.stored(:local, "progress") else `{}`)
+  saved.stars[id] = max(saved.stars_for(id), stars)
+  tab.store(
+    :local,
+    "progress",
+    "\{\"stars\":{json.encode(saved.stars)},\"unfinished\":\{\"bog-end\":[2,5]}}",
+  )
+}
+
+fn expect_stars(tab: BrowserTab, best: [Int]) {
+  tab.click("Houses")
+  for at, stars in best {
+    expect tab.is_visible("{street.jobs[at].title}, {stars.with_noun("star", "stars")}")
+  }
+
+  tab.click("Close")
+}
+
+test "whichever version saves when, a house has its best stars, and today's moves stand" {
+  set_time_limit(3m)
+  var rng = random.new(each(0..10))
+  var best = [0, 0, 0]
+  var has_saved_today = false
+  var pumps_in_bog_end = 0
+  tab = open_muted("/?house=bog-end")
+  tab.set_frame_rate(2)
+  for _ in 0..5 {
+    (at, stars, pumps) = wins[rng.below(wins.size)]
+    if rng.below(2) == 0 {
+      win_in_early_version(tab, street.jobs[at].id, stars)
+      if not has_saved_today { pumps_in_bog_end = 2 }
+    } else {
+      tab.visit("/?house={street.jobs[at].id}")
+      pump(tab, pumps)
+      tab.visit("/?house=bog-end")
+      tab.press("r")
+      pump(tab, "C1")
+      (has_saved_today, pumps_in_bog_end) = (true, 1)
+    }
+
+    best[at] = max(best[at], stars)
+    expect_stars(tab, best)
+    expect tally(tab).starts_with("{pumps_in_bog_end} ")
+    tab.visit("/")
+    expect tab.address() == "/?house={street.jobs[best.find(0) else panic("Bog End has none")].id}"
+    expect_stars(tab, best)
+    tab.visit("/?house=bog-end")
+  }
+}
