@@ -48,7 +48,8 @@ Decided here, where the brief is silent:
 - A crib is wasted if the other moves, made without it, lead to the same house. So one that has kept its footing from sinking stays in, even once the load has moved on, unless the house has come to the same state anyway. Undo still takes it out.
 - A crack doesn't end the game, and doesn't heal. A door is free just when its wall's two jacks are at the same height.
 - Every move, Undo, Redo, Restart and taking back of a crib is saved at once, and each house keeps its own moves and its best stars. A house that was leveled starts afresh when it's next opened.
-- What's saved outlasts a browser that's killed. Earlier versions kept progress in another place. It's carried on from there, but they can't see what's been played since.
+- What's saved outlasts a browser that's killed.
+- Early versions keep progress in another place, and can't see what's played in this one. Each house has the best stars that it has earned in either, whichever saved first. Half-played houses aren't merged: an early version's moves are carried on until this one first saves, and from then on this one's stand, in every house.
 - The version before Quarry Road can read what this one saves. If it saves, it keeps every star, but drops a half-played house in which there's any move but a pump.
 - If a house is open in two tabs, each follows the other's moves. When it does, it loses its Redo, and can no longer undo a Restart or the taking back of a crib. A reload does the same. Once one tab levels the house, the other starts it afresh.
 - An address that names no house opens the first that has no star, on Crooked Lane and then on Quarry Road, and is then changed to name it.
@@ -82,6 +83,7 @@ Playing it (outcome.stet, wording.stet, job.stet and progress.stet):
 - Taking a crib back puts it on the cart, and changes nothing else in the house. The tally is one less, and the other moves keep their order.
 - A level house earns one star, two if no wall is cracked, and three if the tally is also within par.
 - What's handed to the browser to save has the house's moves exactly, or none if it's level, and the better of its old and new stars. Every other house's moves and stars are as they were.
+- Adding an early version's stars gives each house the better of its two, and changes no moves.
 
 ## What's checked as it runs
 

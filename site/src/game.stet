@@ -15,14 +15,14 @@ import ./street
 import ./tool { Target, Tool, tool_for }
 import ./wording { why_crib_stays, why_not }
 
-// Only `:unsent` outlasts a browser that's killed. Earlier versions saved in `:local`, and what
-// they left there stands in until the first save.
+// Only `:unsent` outlasts a browser that's killed. Earlier versions save in `:local`. Their moves
+// stand in until the first save, and their stars always count.
 live saved_earlier = storage.slot("progress", Progress {}, on.outside_change: catch_up())
 
 live saved =
   storage.slot("progress", @saved_earlier.value, area: :unsent, on.outside_change: catch_up())
 
-pub live progress = @saved.value
+pub live progress = @saved.value.with_stars_of(@saved_earlier.value)
 
 // No house has fewer stars than either version has saved for it.
 tested claim [@saved.value, @saved_earlier.value].all(kept =>

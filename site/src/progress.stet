@@ -22,6 +22,19 @@ pub fn Progress.stars_for(self, id: Str) -> Stars {
   @stars.get(id) else 0
 }
 
+pub fn Progress.with_stars_of(self, other: Progress) -> Progress {
+  // Each house has the better of its stars, and no moves are taken from the other.
+  claim every id: Text { result.stars_for(id) == max(@stars_for(id), other.stars_for(id)) }
+  claim identical(result.unfinished, @unfinished) and identical(result.mixed, @mixed)
+
+  var best = copy self
+  for id, earned in other.stars {
+    if earned > best.stars_for(id) { best.stars[id] = earned }
+  }
+
+  best
+}
+
 // The moves to make again when a house is opened.
 pub fn Progress.moves_for(self, id: Str) -> List<Move> {
   claim if @mixed.has(id) {
