@@ -2,7 +2,7 @@
 import json
 import random
 import test_tabs { BrowserTab }
-import ./player { open_muted, pump, tally }
+import ./player { open_muted, pump, stars_on_lane, tally }
 import ./progress { Progress }
 import ./street
 
@@ -66,4 +66,35 @@ test "whichever version saves when, a house has its best stars, and today's move
     expect_stars(tab, best)
     tab.visit("/?house=bog-end")
   }
+}
+
+// A killed browser can lose `:local`, and afterward puts `:unsent` back a moment late.
+test "stars that the page has shown aren't lost with what an early version saved" {
+  tab = open_muted("/?house=bog-end")
+  pump(tab, "C1")
+  is_heard = each(true, false)
+  tab.store(:local, "progress", `{"stars":{"tilt-cottage":3},"unfinished":{}}`, is_heard: is_heard)
+  if not is_heard { tab.reload() }
+  expect stars_on_lane(tab) == "3 of 36 stars"
+  tab.store(:local, "progress", none)
+  tab.reload()
+  expect stars_on_lane(tab) == "3 of 36 stars" and tally(tab).starts_with("1 ")
+}
+
+test "nor are those that are won just before the saves from a killed browser come back" {
+  tab = open_muted("/?house=tilt-cottage")
+  pump(tab, "C1 C2 B1 B2 C1 C2")
+  tab.store(:unsent, "progress", `{"stars":{"bog-end":2}}`)
+  expect stars_on_lane(tab) == "5 of 36 stars"
+  tab.reload()
+  expect stars_on_lane(tab) == "5 of 36 stars"
+}
+
+test "a tab that saves an early version's stars still follows a move that it had missed" {
+  tab = open_muted("/?house=bog-end")
+  pump(tab, "C1")
+  tab.store(:unsent, "progress", `{"unfinished":{"bog-end":[2,5]}}`, is_heard: false)
+  win_in_early_version(tab, "tilt-cottage", 3)
+  tab.store(:unsent, "progress", tab.stored(:unsent, "progress"))
+  expect tally(tab).starts_with("2 ")
 }
