@@ -29,6 +29,9 @@ tested claim [@saved.value, @saved_earlier.value].all(kept =>
   kept.stars.all((id, earned) => @progress.stars_for(id) >= earned)
 )
 
+// Once this version has saved, every star that it shows is where a killed browser can't lose it.
+tested claim @saved.found is none or @saved.value.stars == @progress.stars
+
 // What Undo and Redo go between. Taking a crib back leaves no move to report, so it's noted here.
 data Step { attempt: Attempt, crib_taken_back: Jack? = none }
 
