@@ -22,7 +22,10 @@ live saved_earlier = storage.slot("progress", Progress {}, on.outside_change: ca
 live saved =
   storage.slot("progress", @saved_earlier.value, area: :unsent, on.outside_change: catch_up())
 
-pub live progress = @saved.value.with_stars_of(@saved_earlier.value)
+// After a kill, what was saved comes back a moment late, and replaces whatever was saved meanwhile.
+var played_here = Progress {}
+
+pub live progress = @saved.value.with_stars_of(@saved_earlier.value).with_stars_of(@played_here)
 
 // No house has fewer stars than either version has saved for it.
 tested claim [@saved.value, @saved_earlier.value].all(kept =>
@@ -31,6 +34,14 @@ tested claim [@saved.value, @saved_earlier.value].all(kept =>
 
 // Once this version has saved, every star that it shows is where a killed browser can't lose it.
 tested claim @saved.found is none or @saved.value.stars == @progress.stars
+
+// This is never the first save, which would stop the page from following an earlier version's moves.
+task save_missing_stars {
+  run while @saved.found is not none and @saved.value.stars != @progress.stars
+
+  best = @progress
+  @saved.change(it => it = it.with_stars_of(best))
+}
 
 // What Undo and Redo go between. Taking a crib back leaves no move to report, so it's noted here.
 data Step { attempt: Attempt, crib_taken_back: Jack? = none }
@@ -154,6 +165,7 @@ fn note_change() {
   @refused = none
   @advice = none
   so_far = @attempt
+  @played_here.record(so_far)
   @saved.change(it => it.record(so_far))
 }
 
