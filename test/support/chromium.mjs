@@ -28,8 +28,15 @@ const server = http.createServer((request, response) => {
 }).listen(0, "127.0.0.1")
 await once(server, "listening")
 
-const profile = fs.mkdtempSync(path.join(os.tmpdir(), "leaning-house-"))
-let browser
+const profiles = fs.mkdtempSync(path.join(os.tmpdir(), "leaning-house-"))
+let profile, browser
+
+// The browser that's next started has never seen the site.
+export function useNewProfile() {
+  profile = fs.mkdtempSync(path.join(profiles, "profile-"))
+}
+
+useNewProfile()
 
 // The minus sign takes all of its processes at once, so that none is left to finish a save.
 function killNow() {
@@ -45,11 +52,12 @@ export async function kill() {
 
 process.on("exit", () => {
   if (browser) killNow()
-  fs.rmSync(profile, { recursive: true, maxRetries: 10 })
+  fs.rmSync(profiles, { recursive: true, maxRetries: 10 })
 })
 setTimeout(() => assert.fail("Chromium stopped answering."), 120_000)
 
-// Starts the browser at a house, and returns a function that runs JavaScript in its page.
+// Starts the browser at a house, or else at the bare address, and returns a function that runs
+// JavaScript in its page.
 export async function open(house) {
   const flags = ["--headless", "--no-sandbox", "--remote-debugging-pipe", `--user-data-dir=${profile}`]
   const stdio = ["ignore", "ignore", "ignore", "pipe", "pipe"]
@@ -67,7 +75,7 @@ export async function open(house) {
     commands.write(JSON.stringify({ id, method, params, sessionId }) + "\0")
   })
 
-  const url = `http://127.0.0.1:${server.address().port}/?house=${house}`
+  const url = `http://127.0.0.1:${server.address().port}/${house ? `?house=${house}` : ""}`
   const { targetId } = await send("Target.createTarget", { url })
   const { sessionId } = await send("Target.attachToTarget", { targetId, flatten: true })
   return async expression => (await send("Runtime.evaluate", { expression }, sessionId))?.result.value
