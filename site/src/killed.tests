@@ -1,0 +1,78 @@
+// The page after a killed browser. It opens with older saves, and the latest come back a moment
+// later, as an outside change. The scripts in test/ kill a real browser.
+import json
+import random
+import test_tabs { BrowserTab, open_tab }
+import ./player { click_each, open_muted, pump, stars_on_lane, tally, text_of }
+import ./progress { Progress }
+import ./street
+
+with test_tabs
+
+fn open_with(saved: Progress, address: Str, browser: Str = "tab") -> BrowserTab {
+  tab = open_tab("/", browser: browser)
+  tab.store(:unsent, "progress", json.encode(saved))
+  tab.visit(address)
+  tab
+}
+
+fn bring_back(tab: BrowserTab, saved: Progress) {
+  tab.store(:unsent, "progress", json.encode(saved))
+}
+
+fn all_that_shows(tab: BrowserTab) -> List<Text> {
+  [tab.address(), text_of(tab, ".job h2"), tally(tab), stars_on_lane(tab)]
+}
+
+// Wins or pumps in the first four houses.
+fn play_on(edit saved: Progress, edit rng: random.Rng, count: Int) {
+  for _ in 0..count {
+    job = street.jobs[rng.below(4)]
+    moves = if rng.below(3) == 0 { job.solution[..2] } else { job.solution[..] }
+    saved.record(job.replay(moves))
+  }
+}
+
+test "whatever a kill held back, an address ends up showing what it would have without one" {
+  set_time_limit(2m)
+  var rng = random.new(each(0..8))
+  address = each("/", "/?house=nowhere", "/?house=tilt-cottage")
+  var saved = Progress {}
+  play_on(edit saved, edit rng, rng.below(3))
+  killed = open_with(saved, address)
+  play_on(edit saved, edit rng, 4)
+  bring_back(killed, saved)
+  expect all_that_shows(killed) == all_that_shows(open_with(saved, address, browser: "closed"))
+}
+
+const cottage_won = Progress { stars: Map.of(["tilt-cottage"], id => (Text(id), 3)) }
+
+test "the house that's chosen again leaves no extra step for Back" {
+  tab = open_tab("/?house=bog-end")
+  tab.visit("/")
+  bring_back(tab, cottage_won)
+  expect tab.address() == "/?house=plasterers-pride"
+  tab.back()
+  expect text_of(tab, ".job h2") == "Bog End"
+}
+
+test "a player who has made a move, or picked a house, is left where they are" {
+  tab = open_muted("/")
+  (clicks, id) = each(
+    ("Pump C1", "tilt-cottage"),
+    ("Pump C1, Undo", "tilt-cottage"),
+    ("Pump C1, Pump C2, Pump B1, Pump B2, Pump C1, Pump C2", "tilt-cottage"),
+    ("Houses", "bog-end"),
+  )
+  click_each(tab, clicks)
+  if id == "bog-end" { tab.click("Bog End, 0 stars") }
+  bring_back(tab, cottage_won)
+  expect tab.address() == "/?house={id}"
+}
+
+test "a tab that has followed another's moves starts the house afresh once that one levels it" {
+  (idle, other) = (open_muted("/"), open_muted("/"))
+  pump(other, "C1 C2 B1 B2 C1 C2")
+  expect idle.address() == "/?house=tilt-cottage" and tally(idle) == "0 6 0 1/3"
+  expect other.address() == "/?house=tilt-cottage" and other.is_visible("Dead level!")
+}
