@@ -52,7 +52,7 @@ Decided here, where the brief is silent:
 - Early versions keep progress in another place, and can't see what's played in this one. Each house has the best stars that it has earned in either, whichever saved first. Half-played houses aren't merged: an early version's moves are carried on until this one first saves, and from then on this one's stand, in every house. From then on, too, it saves any stars that it finds there, so that they outlast a kill.
 - The version before Quarry Road can read what this one saves. If it saves, it keeps every star, but drops a half-played house in which there's any move but a pump.
 - If a house is open in two tabs, each follows the other's moves. When it does, it loses its Redo, and can no longer undo a Restart or the taking back of a crib. A reload does the same. Once one tab levels the house, the other starts it afresh.
-- An address that names no house opens the first that has no star, on Crooked Lane and then on Quarry Road, and is then changed to name it.
+- An address that names no house opens the first that has no star, on Crooked Lane and then on Quarry Road, and is then changed to name it. After a kill, the latest saves come back a moment after the page opens, and it then chooses again, unless the player has made a move or picked another house. It can't tell those saves from another tab's, so it does the same at the first that it hears of.
 - An address gives the same house in every version, since addresses are shared and moves are saved under them. New or changed houses need new ids.
 
 ## What's proved

@@ -20,7 +20,7 @@ import ./wording { why_crib_stays, why_not }
 live saved_earlier = storage.slot("progress", Progress {}, on.outside_change: catch_up())
 
 live saved =
-  storage.slot("progress", @saved_earlier.value, area: :unsent, on.outside_change: catch_up())
+  storage.slot("progress", @saved_earlier.value, area: :unsent, on.outside_change: take_in_saves())
 
 // After a kill, what was saved comes back a moment late, and replaces whatever was saved meanwhile.
 var played_here = Progress {}
@@ -131,10 +131,15 @@ live house_in_address = router.query("house") else ""
 // A reload, Back and a link that's sent to a friend all go by the address alone.
 tested claim @house_in_address == @job.id
 
+// The house that the page chose for an address that named none, until it's played or left.
+var provisional_id: Text? = none
+
 task follow_address {
   restart on @house_in_address
 
-  chosen = street.job_named(@house_in_address) else first_unsolved()
+  named = street.job_named(@house_in_address)
+  chosen = named else first_unsolved()
+  @provisional_id = if named is none or @provisional_id == chosen.id { chosen.id } else { none }
   @tool = :pump
   open(chosen)
   if chosen.id != @house_in_address { router.replace("?house={chosen.id}") }
@@ -155,6 +160,14 @@ fn open(chosen: Job) {
   for move in @progress.moves_for(chosen.id) { _ = make_and_record(move) }
 }
 
+// The first saves to arrive may be those that a kill held back, so the page chooses its house again.
+// Any after that are from another tab.
+fn take_in_saves() {
+  catch_up()
+  first = first_unsolved().id
+  if @provisional_id.take() is some(id) and id != first { router.replace("?house={first}") }
+}
+
 // If another tab has played this house, the next move here would otherwise save over its work.
 fn catch_up() {
   if not @progress.has_saved(@attempt) { open(@job) }
@@ -164,6 +177,7 @@ fn catch_up() {
 fn note_change() {
   @refused = none
   @advice = none
+  @provisional_id = none
   so_far = @attempt
   @played_here.record(so_far)
   @saved.change(it => it.record(so_far))
