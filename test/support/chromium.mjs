@@ -81,10 +81,12 @@ export async function open(house) {
   return async expression => (await send("Runtime.evaluate", { expression }, sessionId))?.result.value
 }
 
-export async function expectText(run, selector, expected) {
-  const read = () => run(`document.querySelector("${selector}")?.textContent`)
-  for (let tries = 0; tries < 200 && await read() !== expected; tries++) await sleep(100)
-  assert.equal(await read(), expected, `${selector} should read "${expected}"`)
+export async function expectValue(run, expression, expected) {
+  for (let tries = 0; tries < 200 && await run(expression) !== expected; tries++) await sleep(100)
+  assert.equal(await run(expression), expected, `${expression} should be "${expected}"`)
 }
+
+export const expectText = (run, selector, expected) =>
+  expectValue(run, `document.querySelector("${selector}")?.textContent`, expected)
 
 export const click = (run, selector) => run(`document.querySelector("${selector}").click()`)
