@@ -28,14 +28,15 @@ var played_here = Progress {}
 pub live progress = @saved.value.with_stars_of(@saved_earlier.value).with_stars_of(@played_here)
 
 // No house has fewer stars than either version has saved for it.
-tested claim [@saved.value, @saved_earlier.value].all(kept =>
-  kept.stars.all((id, earned) => @progress.stars_for(id) >= earned)
+tested claim [@saved.value, @saved_earlier.value].all(
+  kept => kept.stars.all((id, earned) => @progress.stars_for(id) >= earned)
 )
 
 // Once this version has saved, every star that it shows is where a killed browser can't lose it.
 tested claim @saved.found is none or @saved.value.stars == @progress.stars
 
-// This is never the first save, which would stop the page from following an earlier version's moves.
+// This is never the first save, which would stop the page from following an earlier version's
+// moves.
 task save_missing_stars {
   run while @saved.found is not none and @saved.value.stars != @progress.stars
 
@@ -160,8 +161,8 @@ fn open(chosen: Job) {
   for move in @progress.moves_for(chosen.id) { _ = make_and_record(move) }
 }
 
-// The first saves to arrive may be those that a kill held back, so the page chooses its house again.
-// Any after that are from another tab.
+// The first saves to arrive may be those that a kill held back, so the page chooses its house
+// again. Any after that are from another tab.
 fn take_in_saves() {
   catch_up()
   first = first_unsolved().id

@@ -24,7 +24,10 @@ pub fn Progress.stars_for(self, id: Str) -> Stars {
 
 pub fn Progress.with_stars_of(self, other: Progress) -> Progress {
   // Each house has the better of its stars, and no moves are taken from the other.
-  claim every id: Text { result.stars_for(id) == max(@stars_for(id), other.stars_for(id)) }
+  claim every id: Text {
+    result.stars_for(id) == max(@stars_for(id), other.stars_for(id))
+  }
+
   claim identical(result.unfinished, @unfinished) and identical(result.mixed, @mixed)
 
   var best = copy self
