@@ -76,3 +76,14 @@ test "a tab that has followed another's moves starts the house afresh once that 
   expect idle.address() == "/?house=tilt-cottage" and tally(idle) == "0 6 0 1/3"
   expect other.address() == "/?house=tilt-cottage" and other.is_visible("Dead level!")
 }
+
+// Only `:unsent` outlasts a kill.
+test "whatever is clicked, nothing is saved where a kill can undo it" {
+  set_time_limit(3m)
+  tab = open_muted("/?house=belt-and-braces")
+  tab.set_frame_rate(4)
+  click_each(tab, "Chock the piano")
+  tab.run_random_steps(60)
+  expect tab.stored_keys(:local) == [] and tab.stored_keys(:device) == []
+  expect tab.stored_keys(:unsent).has("progress")
+}
