@@ -48,7 +48,7 @@ Decided here, where the brief is silent:
 - A crib is wasted if the other moves, made without it, lead to the same house. So one that has kept its footing from sinking stays in, even once the load has moved on, unless the house has come to the same state anyway. Undo still takes it out.
 - A crack doesn't end the game, and doesn't heal. A door is free just when its wall's two jacks are at the same height.
 - Every move, Undo, Redo, Restart and taking back of a crib is saved at once, and each house keeps its own moves and its best stars. A house that was leveled starts afresh when it's next opened.
-- What's saved outlasts a browser that's killed.
+- What's saved outlasts a browser that's killed, and so does turning the sound off or on. If an earlier version turned it off, it stays off until it's turned on in this one.
 - Early versions keep progress in another place, and can't see what's played in this one. Each house has the best stars that it has earned in either, whichever saved first. Half-played houses aren't merged: an early version's moves are carried on until this one first saves, and from then on this one's stand, in every house. From then on, too, it saves any stars that it finds there, so that they outlast a kill.
 - The version before Quarry Road can read what this one saves. If it saves, it keeps every star, but drops a half-played house in which there's any move but a pump.
 - If a house is open in two tabs, each follows the other's moves. When it does, it loses its Redo, and can no longer undo a Restart or the taking back of a crib. A reload does the same. Once one tab levels the house, the other starts it afresh.

@@ -3,8 +3,17 @@ import browser
 import storage
 import ./settle { Event }
 
-live muted = storage.slot("muted", false)
+// Only `:unsent` outlasts a browser that's killed. Earlier versions saved in `:local`.
+live muted_earlier = storage.slot("muted", false)
+live muted = storage.slot("muted", @muted_earlier.value, area: :unsent)
 pub live is_muted = @muted.value
+
+// A kill could still undo what an earlier version has only just saved.
+task save_earlier_choice {
+  run while @muted_earlier.value and @muted.found is none
+
+  @muted.set(true)
+}
 
 // A browser allows sound only after a click or a key press, so this is made for the first noise.
 var audio: AudioContext? = none

@@ -1,7 +1,7 @@
 // One browser, in which today's page and a tab of an early version both save.
 import json
 import random
-import test_tabs { BrowserTab }
+import test_tabs { BrowserTab, open_blank_tab }
 import ./player { open_muted, pump, stars_on_lane, tally }
 import ./progress { Progress }
 import ./street
@@ -97,4 +97,24 @@ test "a tab that saves an early version's stars still follows a move that it had
   win_in_early_version(tab, "tilt-cottage", 3)
   tab.store(:unsent, "progress", tab.stored(:unsent, "progress"))
   expect tally(tab).starts_with("2 ")
+}
+
+test "the sound stays as an earlier version left it, until it's changed in this one" {
+  (was_muted, offered, other) =
+    each(("true", "Turn sound on", "Turn sound off"), ("false", "Turn sound off", "Turn sound on"))
+  tab = open_blank_tab()
+  tab.store(:local, "muted", was_muted)
+  tab.visit("/")
+  tab.click(offered)
+  tab.reload()
+  expect tab.is_visible(other)
+}
+
+test "an earlier version's choice of silence doesn't undo a later one that a kill held back" {
+  tab = open_blank_tab()
+  tab.store(:local, "muted", "true")
+  tab.visit("/")
+  tab.store(:unsent, "muted", "false")
+  tab.reload()
+  expect tab.is_visible("Turn sound off")
 }
