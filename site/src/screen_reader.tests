@@ -1,5 +1,6 @@
 // What a screen reader is given for the jack or piece that has the focus.
-import test_tabs { BrowserTab, role, wait }
+import random
+import test_tabs { BrowserTab, css, role, wait }
 import ./player { click_each, open_muted, text_of }
 
 with test_tabs
@@ -39,4 +40,41 @@ test "a player who keeps pumping one jack is warned of the crack, after the repo
   wait(2s)
   expect tab.texts(role(:status)) == ["A1 goes up a notch."]
   expect announced(tab) == "If A1 goes up, wall A1–B1 cracks."
+}
+
+// What the page shows a sighted player who has just come to this button.
+fn shown_for(tab: BrowserTab, target: Str) -> Text {
+  tab.focus("Houses")
+  tab.focus(target)
+  text_of(tab, "#forecast")
+}
+
+test "whatever has changed since the focus came, it's given just what the page would show for it" {
+  set_time_limit(3m)
+  id = each("bath-house", "belt-and-braces", "sawyers-row")
+  var rng = random.new(each(0..2))
+  (tab, other) = (open_muted("/?house={id}"), open_muted("/?house={id}"))
+  for each_tab in [tab, other] { each_tab.set_frame_rate(2) }
+  targets = List.filled_by(tab.count(css(".jack")), jack => css("#jack-{jack}"))
+    + List.filled_by(tab.count(css("button.piece")), piece => css("#piece-{piece}"))
+  keys = "enter enter enter enter p l c c z y h".words().list()
+  var target = copy targets[0]
+  tab.focus(target)
+  for _ in 0..30 {
+    match rng.below(8) {
+      0 | 1 => {
+        target = targets[rng.below(targets.size)]
+        tab.focus(target)
+      }
+      2 => tab.hover(targets[rng.below(targets.size)])
+      3 => other.click(targets[rng.below(targets.size)])
+      else => tab.press(keys[rng.below(keys.size)])
+    }
+
+    wait(4s)
+    (given, said) = (description(tab, target), announced(tab))
+    shown = shown_for(tab, target)
+    (numbers, rest) = given.cut_text(". ")
+    expect numbers.contains(" tonnes on ") and rest == shown and said == shown
+  }
 }
