@@ -37,6 +37,8 @@ On Quarry Road, and in the yards (`?house=yard-N`), a house comes with a cart of
 
 In every house, on a phone of 390 by 800, the report of a move is in view along with the whole plan.
 
+A screen reader is given whatever the page shows beforehand for the jack or piece that has the focus: the forecast of a move, what taking a crib back will do, or why it can't be done. That follows the numbers in the button's description, wherever the pointer is. If it changes while the focus stays, it's announced, without interrupting the report.
+
 Decided here, where the brief is silent:
 
 - On Crooked Lane, and in the days and the plots, a jack only goes up, one notch at a time. Heights run from the bedrock at 0, where nothing can sink further, to 7.

@@ -47,7 +47,15 @@ pub view Blueprint(house: House) {
 }
 
 // A button that makes a move or takes a crib back, and is named for what it would do now.
-view MoveButton(house: House, target: Target, children: view(), ...button) {
+view MoveButton(house: House, target: Target, description: Str, children: view(), ...button) {
+  var has_focus = false
+
+  fn leave() {
+    @has_focus = false
+    game.stop_aiming(target)
+  }
+
+  preview = game.preview_at(target)
   move = game.move_at(target)
   (label, is_possible) = match game.crib_at(target) {
     some(jack) => (take_back_order(house, jack), game.can_take_crib_back(jack))
@@ -57,21 +65,30 @@ view MoveButton(house: House, target: Target, children: view(), ...button) {
   <button
     ...
     aria-label={capitalized(label)}
+    aria-description={if preview is some(words) { "{description}. {words}" } else { description }}
     aria-disabled={not is_possible}
     class.advised={game.is_advised(target)}
     class.aimed={game.aimed == target}
     on.click={
       // A tap leaves the focus here, and a forecast then would be mistaken for what just happened.
-      if event.touch { game.stop_aiming(target) }
+      if event.touch { leave() }
       game.work_on(target)
     }
     on.pointerenter={game.aim(target)}
     on.pointerleave={game.stop_aiming(target)}
-    on.focus={game.aim(target)}
-    on.blur={game.stop_aiming(target)}
+    on.focus={
+      @has_focus = true
+      game.aim(target)
+    }
+    on.blur={leave()}
   >
     children()
   </button>
+
+  // The description is read as the focus arrives. This tells of any change while it stays.
+  if @has_focus {
+    <span class="sr-only" aria-live="polite" aria-atomic="true">{preview else ""}</span>
+  }
 }
 
 view JackButton(house: House, jack: Jack, load: Int) {
@@ -88,7 +105,7 @@ view JackButton(house: House, jack: Jack, load: Int) {
     style.--x={plan.column_of(jack)}
     style.--y={plan.row_of(jack)}
     style.--burden="{min(100, 100 * load / strength)}%"
-    aria-description="Height {height}, carrying {load} tonnes on {ground} that bears {strength}"
+    description="Height {height}, carrying {load} tonnes on {ground} that bears {strength}"
     on.keydown.left.prevent={focus_beside(plan, jack, -1, 0)}
     on.keydown.right.prevent={focus_beside(plan, jack, 1, 0)}
     on.keydown.up.prevent={focus_beside(plan, jack, 0, -1)}
@@ -171,7 +188,7 @@ view PieceMark(house: House, index: Size) {
       class.chocked={house.chocks.placed[index]}
       style.--x={x}
       style.--y={y}
-      aria-description={description}
+      description={description}
     >
       <PieceFace kind={kind}/>
     </MoveButton>

@@ -2,7 +2,7 @@
 import icons { Icon }
 import ./foreman { Advice }
 import ./game
-import ./wording { count_of_moves, order, take_back_forecast, take_back_report }
+import ./wording { count_of_moves, order, take_back_report }
 
 pub view Commentary() {
   <div class="commentary">
@@ -18,12 +18,10 @@ pub view Commentary() {
       }
     </div>
     if game.refusal is not none { return }
-    if game.forecast is some(forecast) {
-      <p id="forecast" class.harm={forecast.does_harm()}>{forecast.forecast()}</p>
-    } else if game.crib_to_take is some(jack) {
-      <p id="forecast">{take_back_forecast(game.shown, jack)}</p>
-    } else if game.obstacle is some(reason) {
-      <p id="forecast">{reason}</p>
+    if game.aimed is some(target) and game.preview_at(target) is some(preview) {
+      <p id="forecast" class.harm={game.forecast is some(forecast) and forecast.does_harm()}>
+        {preview}
+      </p>
     }
   </div>
 }

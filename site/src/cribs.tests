@@ -100,7 +100,7 @@ test "a sinking, a crack and a chock all stand when a crib is taken back" {
   expect text_of(tab, "#jack-0 .load") == "8/15" and heights(tab) == "4 2 4 4 1 4"
   expect tab.attribute(css(".wall.cracked"), "aria-label") == "Wall A2 to B2, cracked"
   expect tab.attribute(css(".piece.chocked"), "aria-description")
-    == "The piano, 4 tonnes on B2, chocked"
+    == "The piano, 4 tonnes on B2, chocked. If the piano's chock is pulled, nothing else moves or cracks."
   expect move_count(tab) == "2" and tab.count(css("#footing-4 .mud")) == 1
 }
 

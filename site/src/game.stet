@@ -13,7 +13,7 @@ import ./settle { Beat, Event }
 import ./sound
 import ./street
 import ./tool { Target, Tool, tool_for }
-import ./wording { why_crib_stays, why_not }
+import ./wording { take_back_forecast, why_crib_stays, why_not }
 
 // Only `:unsent` outlasts a browser that's killed. Earlier versions save in `:local`. Their moves
 // stand in until the first save, and their stars always count.
@@ -88,16 +88,6 @@ pub live forecast: Outcome? = if @playing is none and not @is_level and @aimed i
 // For each footing, what taking its crib back would leave.
 live without_crib = List.filled_by(@attempt.house.heights.size, jack => @attempt.without_crib(jack))
 
-// The crib that's aimed at, if a click would take it back.
-pub live crib_to_take: Jack? = if @playing is none
-    and @aimed is some(target)
-    and crib_at(target) is some(jack)
-    and can_take_crib_back(jack) {
-  jack
-} else {
-  none
-}
-
 // Why what was just tried couldn't be done.
 pub live refusal: Text? = match @refused {
   none => none
@@ -107,11 +97,13 @@ pub live refusal: Text? = match @refused {
   some(target) => why_not_at(target)
 }
 
-// Why what's aimed at won't be.
-pub live obstacle: Text? = if not @attempt.house.is_level() and @aimed is some(target) {
-  why_not_at(target)
-} else {
-  none
+// What a click here would do, or why it would be refused.
+pub fn preview_at(target: Target) -> Text? {
+  if @attempt.house.is_level() { return none }
+  if why_not_at(target) is some(reason) { return reason }
+  if @playing is not none { return none }
+  if crib_at(target) is some(jack) { return take_back_forecast(@attempt.house, jack) }
+  Outcome.of(@attempt.house, move_at(target)).map(outcome => outcome.forecast())
 }
 
 pub fn move_at(target: Target) -> Move { @tool.move_at(@attempt.house, target) }

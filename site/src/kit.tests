@@ -8,6 +8,8 @@ with test_tabs
 
 const empty_cart = "On the cart: 0 chocks, 0 cribs"
 
+const chocked_on_b2 = "The piano, 4 tonnes on B2, chocked. If the piano's chock is pulled, the piano rolls to B1 and B1 sinks 1 notch under 10 tonnes."
+
 test "High Corner is met in the middle, and nothing on the way speaks of sinking" {
   tab = open_muted("/?house=high-corner")
   expect text_of(tab, ".tally dt").starts_with("Moves Par") and text_of(tab, "#cart") == empty_cart
@@ -60,8 +62,7 @@ test "a chocked piano stays put through a reload, and the house is finished with
   expect text_of(tab, "#cart") == "On the cart: 1 chock, 0 cribs"
   click_each(tab, "Pump B2, Chock the piano, Pump B2")
   for _ in 0..2 {
-    expect tab.attribute(css(".piece.chocked"), "aria-description")
-      == "The piano, 4 tonnes on B2, chocked"
+    expect tab.attribute(css(".piece.chocked"), "aria-description") == chocked_on_b2
     expect loads(tab) == "7 6 7 6 14 6" and text_of(tab, "#cart") == empty_cart
     expect tally(tab).starts_with("3 4 ")
     tab.reload()
@@ -83,7 +84,7 @@ test "pulling a chock lets the piano roll, and Undo wedges it again" {
   expect heights(tab) == "4 2 4 4 4 4" and loads(tab) == "8 7 8 6 11 6"
   expect tally(tab).starts_with("4 4 ") and text_of(tab, "#cart") == "On the cart: 1 chock, 0 cribs"
   tab.click("Undo")
-  expect tab.attribute(css(".piece"), "aria-description") == "The piano, 4 tonnes on B2, chocked"
+  expect tab.attribute(css(".piece"), "aria-description") == chocked_on_b2
   expect heights(tab) == "4 3 4 4 4 4" and text_of(tab, "#cart") == empty_cart
 }
 
@@ -93,7 +94,7 @@ test "a crib raises the strength wherever it's shown, and Play again puts it bac
   expect text_of(tab, "#footing-3 .load, #jack-3 .load") == "7/11 7/11"
   expect tab.is_visible(role(:img, "A crib under A2"))
   expect tab.attribute(css("#jack-3"), "aria-description")
-    == "Height 2, carrying 7 tonnes on a crib that bears 11"
+    == "Height 2, carrying 7 tonnes on a crib that bears 11. If A2's crib is taken back to the cart, laying it no longer counts and A2 bears 8 tonnes."
   always(() => tab.count(css(".overloaded")) == 0, () => click_each(tab, "Pump, Pump A2, Pump A2"))
   expect heights(tab) == "4 4 4 4 4 4" and text_of(tab, "#jack-3 .load") == "11/11"
   expect stars_shown(tab) == "3 of 3 stars"
