@@ -57,7 +57,7 @@ process.on("exit", () => {
 setTimeout(() => assert.fail("Chromium stopped answering."), 120_000)
 
 // Starts the browser at a house, or else at the bare address, and returns a function that runs
-// JavaScript in its page.
+// JavaScript in its page. That function's `send` gives the page any other DevTools command.
 export async function open(house) {
   const flags = ["--headless", "--no-sandbox", "--remote-debugging-pipe", `--user-data-dir=${profile}`]
   const stdio = ["ignore", "ignore", "ignore", "pipe", "pipe"]
@@ -78,7 +78,10 @@ export async function open(house) {
   const url = `http://127.0.0.1:${server.address().port}/${house ? `?house=${house}` : ""}`
   const { targetId } = await send("Target.createTarget", { url })
   const { sessionId } = await send("Target.attachToTarget", { targetId, flatten: true })
-  return async expression => (await send("Runtime.evaluate", { expression }, sessionId))?.result.value
+  const run = async expression =>
+    (await run.send("Runtime.evaluate", { expression, awaitPromise: true }))?.result.value
+  run.send = (method, params) => send(method, params, sessionId)
+  return run
 }
 
 export async function expectValue(run, expression, expected) {
