@@ -39,6 +39,8 @@ In every house, on a phone of 390 by 800, the report of a move is in view along 
 
 A screen reader is given whatever the page shows beforehand for the jack or piece that has the focus: the forecast of a move, what taking a crib back will do, or why it can't be done. That follows the numbers in the button's description, wherever the pointer is. If it changes while the focus stays, it's announced, without interrupting the report.
 
+With forced colors, as in a high-contrast theme, the plan takes the theme's colors, and nothing is drawn across the jacks. A wall at its limit is thick, with a filled label. One that's about to crack has a dashed ring round its label too, and a cracked one is broken, with a bolt. A crib is striped, a chocked piece is filled and wedged, and what a hint points to has a ring in the highlight color.
+
 Decided here, where the brief is silent:
 
 - On Crooked Lane, and in the days and the plots, a jack only goes up, one notch at a time. Heights run from the bedrock at 0, where nothing can sink further, to 7.

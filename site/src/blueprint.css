@@ -180,5 +180,52 @@ button.piece::before { content: ""; position: absolute; inset: calc(50% - 22px);
   .legend { padding-bottom: 0.3rem; }
 }
 
+/* Left to itself, a high-contrast theme paints clear borders, and drops backgrounds and shadows.
+   So the plan takes the theme's colors by hand. They're few, so each state has a shape as well. */
+@media (forced-colors: active) {
+  .grid { forced-color-adjust: none; color: CanvasText; background: none; }
+
+  .jack, .jack.clay, .jack.peat {
+    --face: Canvas;
+    color: CanvasText;
+    background:
+      linear-gradient(var(--face) 0 0) padding-box,
+      conic-gradient(CanvasText var(--burden), Canvas 0) border-box;
+    box-shadow: 0 0 0 1px CanvasText;
+  }
+  .jack.overloaded { --face: CanvasText; color: Canvas; }
+  .jack.advised, .piece.advised {
+    animation: none;
+    box-shadow: 0 0 0 1px CanvasText, 0 0 0 3px Canvas, 0 0 0 8px Highlight;
+  }
+  .jack:focus-visible, .piece:focus-visible { outline: 3px dashed CanvasText; outline-offset: 1px; }
+  .name, .tool { opacity: 1; }
+
+  .crib { background: repeating-linear-gradient(CanvasText 0 11%, Canvas 0 14.8%); }
+
+  .change, .change.gain { color: CanvasText; background: Canvas; box-shadow: 0 0 0 1px CanvasText; }
+  .change.sinks { color: Canvas; background: CanvasText; box-shadow: 0 0 0 1px Canvas; }
+
+  .wall, .wall.at-limit, .wall.cracked { --line: CanvasText; }
+  .wall.doomed { --line: Highlight; }
+  .wall.at-limit, .wall.doomed { height: 7px; }
+  .wall.deep.at-limit, .wall.deep.doomed { width: 7px; height: var(--bay); }
+  .wall.cracked { background: repeating-linear-gradient(45deg, CanvasText 0 3px, Canvas 0 6px); }
+  .limit { background: Canvas; }
+  .at-limit .limit, .cracked .limit { color: Canvas; }
+  .doomed .limit {
+    rotate: -9deg;
+    color: HighlightText;
+    box-shadow: 0 0 0 5px Canvas;
+    outline: 3px dashed CanvasText;
+    outline-offset: 2px;
+  }
+  .cracked .limit { border-radius: 50%; }
+
+  .piece, button.piece, button.piece.aimed { color: CanvasText; background: Canvas; }
+  button.piece.chocked { border-color: CanvasText; color: Canvas; background: CanvasText; }
+  .chocked::after { background: CanvasText; }
+}
+
 @keyframes tremble { from { rotate: -9deg; } to { rotate: 9deg; } }
 @keyframes beckon { from { box-shadow: 0 0 0 3px #ffe08a; } }
