@@ -53,10 +53,10 @@ Decided here, where the brief is silent:
 - A crack doesn't end the game, and doesn't heal. A door is free just when its wall's two jacks are at the same height.
 - Every move, Undo, Redo, Restart and taking back of a crib is saved at once, and each house keeps its own moves and its best stars. A house that was leveled starts afresh when it's next opened.
 - What's saved outlasts a browser that's killed, and so does turning the sound off or on. If an earlier version turned it off, it stays off until it's turned on in this one.
-- Early versions keep progress in another place, and can't see what's played in this one. Each house has the best stars that it has earned in either, whichever saved first. Half-played houses aren't merged: an early version's moves are carried on until this one first saves, and from then on this one's stand, in every house. From then on, too, it saves any stars that it finds there, so that they outlast a kill.
+- Early versions keep progress in another place, and can't see what's played in this one. Each house has the best stars that it has earned in either, whichever saved first. Half-played houses aren't merged: an early version's moves are carried on until this one first saves, and from then on this one's stand, in every house. From then on, too, it saves any stars that it finds there, so that they outlast a kill. Until then, a kill can undo what an early version has just saved.
 - The version before Quarry Road can read what this one saves. If it saves, it keeps every star, but drops a half-played house in which there's any move but a pump.
 - If a house is open in two tabs, each follows the other's moves. When it does, it loses its Redo, and can no longer undo a Restart or the taking back of a crib. A reload does the same. Once one tab levels the house, the other starts it afresh.
-- An address that names no house opens the first that has no star, on Crooked Lane and then on Quarry Road, and is then changed to name it. After a kill, the latest saves come back a moment after the page opens, and it then chooses again, unless the player has made a move or picked another house. It can't tell those saves from another tab's, so it does the same at the first that it hears of.
+- An address that names no house opens the first that has no star, on Crooked Lane and then on Quarry Road, and is then changed to name it. After a kill, the latest saves come back a moment after the page opens, and it then chooses again, unless the player has made a move or picked another house. It can't tell those saves from another tab's, so it also chooses again if the very first save that it hears from another tab wins that house. A move that's made in that moment gives way to what was saved, though a star that it wins is kept.
 - An address gives the same house in every version, since addresses are shared and moves are saved under them. New or changed houses need new ids.
 
 ## What's proved
@@ -108,6 +108,10 @@ Playing it (outcome.stet, wording.stet, job.stet and progress.stet):
 - That following the hints earns three stars, on both streets and in made-up houses. In fifteen houses, a full search checks that the foreman names a good move whenever there is one. In five on Crooked Lane, all of Quarry Road and eight yards, sampled games check that he takes back no more than he must. Where there's no cart, he could miss a way that leaves the house lower than his own would, but none of Crooked Lane's houses, or of those plots and days, has one within par.
 - That a hint comes within a second. test/quick-hints.mjs times it in Chromium, after 10,000 moves, and in the hardest positions that a sampling of Quarry Road and of yards 0 to 9999 found. The slowest took about a tenth of a second. The search has no limit of its own, so a new house with many footings that can sink needs timing.
 - That the page saves each move and reads it back, passing over saved moves that don't fit. After every event in a page test, a `tested claim` in game.stet checks that the attempt is what's saved, and saving.tests compares long sessions with plain lists of moves. test/killed-browser.mjs kills Chromium three seconds after a move. If two tabs save within a few milliseconds, the browser may still lose one move.
+- That the page shows the best stars of either version. A `tested claim` checks it after every event, and versions.tests draws wins in both, writing what an early version would save.
+- That a kill leaves the same first house and the same sound. killed.tests compares the page with one that lost nothing, and test/killed-after-a-win.mjs and test/killed-after-muting.mjs kill Chromium.
+- What a screen reader is given. screen_reader.tests compares the markup with what the page shows, in random games. No real screen reader has been tried.
+- The plan in forced colors. test/high-contrast.mjs looks for each mark in the pixels of Chromium's emulation, dark and light.
 - All else that the page shows and does: the plan, the cutaway, the forecasts, Undo and the keys. Tests play the sounds without an error, but nobody has listened to them.
 
 ## The code
