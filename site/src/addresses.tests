@@ -4,9 +4,9 @@ import codec
 import sha256
 import test_tabs { css }
 import time
+import ./helpers { job_at }
 import ./job { Job }
 import ./player { heights, open_muted, tally }
-import ./street
 
 // All that a player can tell about a house, in words that don't depend on how a Job is laid out.
 fn described(job: Job) -> Text {
@@ -29,9 +29,7 @@ fn described(job: Job) -> Text {
   ].join("\n") + if plan.cart is some(cart) { "\ncart of {cart.chocks}, {cart.cribs}" } else { "" }
 }
 
-fn house_at(id: Str) -> Text {
-  described(street.job_named(id) else panic("there's no house {id}"))
-}
+fn house_at(id: Str) -> Text { described(job_at(id)) }
 
 fn fingerprint(ids: [Text]) -> Text {
   codec.hex(sha256.sha256(ids.map(id => house_at(id)).join("\n"))[..8])
@@ -89,7 +87,7 @@ test "the eight on Quarry Road keep their ids and their houses" {
 // The tests above run as native code, and the page as JavaScript, whose own numbers stop at 2^53.
 test "the page builds the same houses" with test_tabs {
   for id in ["plot-1", "2027-01-08", "plot-9007199254740993", "yard-1", "yard-9007199254740993"] {
-    job = street.job_named(id) else panic("there's no house {id}")
+    job = job_at(id)
     (start, plan) = (job.start, job.start.plan)
     loads = start.loads()
     tab = open_muted("/?house={id}")

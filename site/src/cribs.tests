@@ -1,16 +1,14 @@
 // Taking a crib back, on the page.
 import test_tabs { BrowserTab, css, role, wait }
-import ./player { click_each, heights, open_muted, pump, stars_shown, tally, text_of }
+import ./player {
+  cart_with_one_crib, click_each, empty_cart, heights, move_count, open_muted, pump, stars_shown,
+  tally, text_of,
+}
 
 with test_tabs
 
-const no_crib = "On the cart: 0 chocks, 0 cribs"
-const one_crib = "On the cart: 0 chocks, 1 crib"
-
 const c1_taken_back =
   "C1's crib is taken back to the cart, so laying it no longer counts and C1 bears 15 tonnes."
-
-fn move_count(tab: BrowserTab) -> Text { tab.texts(css(".tally dd"))[0] }
 
 // Soft Corner, with the crib wasted on C1, two pumps made since, and Crib in hand.
 fn with_c1_cribbed() -> BrowserTab {
@@ -23,7 +21,7 @@ test "a crib that's taken back can be used again, and costs no star" {
   tab = with_c1_cribbed()
   tab.click("Take back C1's crib")
   expect text_of(tab, "#footing-2 .load, #jack-2 .load") == "6/15 6/15"
-  expect text_of(tab, "#cart") == one_crib and move_count(tab) == "2"
+  expect text_of(tab, "#cart") == cart_with_one_crib and move_count(tab) == "2"
   expect heights(tab) == "4 4 4 2 4 4"
   click_each(tab, "Crib A2, Pump, Pump A2, Pump A2")
   expect move_count(tab) == "5" and stars_shown(tab) == "3 of 3 stars"
@@ -49,7 +47,7 @@ test "taking a crib back is one step for Undo and Redo, and is saved for every t
   click_each(tab, "Take back C1's crib, Undo")
   for each_tab in [tab, other] {
     expect text_of(each_tab, "#jack-2 .load") == "6/18" and move_count(each_tab) == "3"
-    expect text_of(each_tab, "#cart") == no_crib
+    expect text_of(each_tab, "#cart") == empty_cart
   }
 
   expect text_of(tab, "#report").starts_with("C2 goes up a notch")
@@ -65,7 +63,7 @@ test "taking a crib back is one step for Undo and Redo, and is saved for every t
 
   click_each(tab, "Undo, Undo")
   expect heights(tab) == "4 4 4 2 4 2" and move_count(tab) == "0" and tab.is_disabled("Undo")
-  expect text_of(tab, "#cart") == one_crib
+  expect text_of(tab, "#cart") == cart_with_one_crib
 }
 
 test "a crib that's taken back under the house is no longer drawn anywhere" {
@@ -86,11 +84,13 @@ test "one of two cribs is taken back to an empty cart, by the keyboard alone" {
   }
 
   wait(4s)
-  expect text_of(tab, "#cart") == no_crib and tab.is_focused("Take back A1's crib")
+  expect text_of(tab, "#cart") == empty_cart and tab.is_focused("Take back A1's crib")
   expect text_of(tab, "#forecast").starts_with("If A1's crib is taken back")
   tab.press("enter")
   expect text_of(tab, "#jack-0 .load, #jack-5 .load") == "7/15 9/12"
-  expect text_of(tab, "#cart") == one_crib and move_count(tab) == "2" and tab.is_focused("Crib A1")
+  expect text_of(tab, "#cart") == cart_with_one_crib
+    and move_count(tab) == "2"
+    and tab.is_focused("Crib A1")
 }
 
 test "a sinking, a crack and a chock all stand when a crib is taken back" {

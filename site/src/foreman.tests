@@ -1,14 +1,12 @@
 import random
-import ./helpers { can_level, open_moves }
+import ./helpers { can_level, job_at, open_moves }
 import ./job { Attempt }
 import ./quarry
 import ./street
 
-fn job_named(id: Str) -> Job { street.job_named(id) else panic("no such job") }
-
 test "the foreman keeps a player's own good start, and takes back only the mistake" {
   // At the piano teacher's, C1 twice and then B1 twice shakes the piano onto B2.
-  job = job_named("piano-teachers")
+  job = job_at("piano-teachers")
   expect advise(job, as_pumps([5, 2, 2])) == :make(:pump(1))
 
   // Raising B2 first leaves the piano nowhere to roll.
@@ -63,12 +61,12 @@ test "he names any kind of move, and takes back a crib that's wasted" {
 }
 
 test "his advice earns three stars in a made-up house too" (plot: u16, choices: [u8]) {
-  expect_three_stars_by_hints(job_named("plot-{plot}"), choices)
+  expect_three_stars_by_hints(job_at("plot-{plot}"), choices)
 }
 
 test "his advice earns three stars in a yard too" (number: u16, choices: [u8]) {
   set_time_limit(2m)
-  expect_three_stars_by_hints(job_named("yard-{number}"), choices)
+  expect_three_stars_by_hints(job_at("yard-{number}"), choices)
 }
 
 // Whether any `allowed` pumps or fewer level the house without a crack, at `finish` or higher.
@@ -97,9 +95,7 @@ fn can_finish(start: House, allowed: Int, finish: Height) -> Bool {
 
 test "he never takes back a pump that could have been kept" {
   set_time_limit(2m)
-  job = job_named(
-    each("bog-end", "piano-teachers", "bath-house", "organists-hut", "sinkhole-villa")
-  )
+  job = job_at(each("bog-end", "piano-teachers", "bath-house", "organists-hut", "sinkhole-villa"))
   finish = job.replay(job.solution).house.heights[0]
 
   // Shuffling the solution gives starts that are plausible, and that go wrong at different points.
@@ -143,7 +139,7 @@ fn expect_exact_advice(job: Job, attempt: Attempt, edit known: Map<(House, Int),
 
 // Crooked Manor, the twelfth, has too many positions. Plot 319 has a dead end that differs from a
 // way to win only in where the furniture is. Quarry Road's later houses have too many, too.
-const searched: List<Job> = street.jobs[..11].list() + [job_named("plot-319")] + quarry.jobs[..3]
+const searched: List<Job> = street.jobs[..11].list() + [job_at("plot-319")] + quarry.jobs[..3]
 
 test "in every position, he names a move that leads to three stars, unless there's none" {
   set_time_limit(3m)
@@ -168,7 +164,7 @@ fn astray(job: Job, edit rng: random.Rng) -> Attempt {
 
 test "where there's a cart, he never takes back a move that could have been kept" {
   set_time_limit(3m)
-  jobs = quarry.jobs + List.filled_by(8, index => job_named("yard-{index + 1}"))
+  jobs = quarry.jobs + List.filled_by(8, index => job_at("yard-{index + 1}"))
   job = jobs[each(0..jobs.size)]
   var rng = random.new(1)
   for _ in 0..30 {

@@ -1,8 +1,12 @@
 import ./house { Height, House }
 import ./job { Job }
 import ./move { Move, can_make }
-import ./settle { settled }
 import ./plan { Cart, Corner, Piece, Plan, grid_walls, room_jacks }
+import ./settle { settled }
+import ./street
+
+// The job that an address names, for a test that knows there is one.
+pub fn job_at(id: Str) -> Job { street.job_named(id) else panic("there's no house {id}") }
 
 // Two rooms side by side, on jacks A1 B1 C1 and A2 B2 C2, with a piano in the left one. Every wall
 // has the same limit.

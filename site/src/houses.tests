@@ -1,13 +1,12 @@
 import test_tabs { BrowserTab, css, open_blank_tab, open_tab, wait }
 import time
-import ./player { click_each, heights, make, open_muted, pump, stars_shown, tally }
+import ./player {
+  click_each, heights, make, open_muted, pump, stars_shown, tally, tilt_cottage_for_one_star,
+  tilt_cottage_for_two_stars, tilt_cottage_solution, title,
+}
 import ./street
 
 with test_tabs
-
-const tilt_cottage_solution = "C1 C2 B1 B2 C1 C2"
-
-fn title(tab: BrowserTab) -> Text { tab.texts(css(".job h2")).join("") }
 
 test "every house can be played to three stars, each leading to the next" {
   set_time_limit(3m)
@@ -27,14 +26,14 @@ test "every house can be played to three stars, each leading to the next" {
 
 test "going over par earns two stars, a crack one, and the best result is kept" {
   tab = open_muted("/")
-  pump(tab, "A1 A2 C1 C2 B1 B2 C1 C2 B1 B2 C1 C2")
+  pump(tab, tilt_cottage_for_two_stars)
   expect stars_shown(tab) == "2 of 3 stars"
   expect tab.is_visible(
     "The plaster is whole, but it took 12 pumps. Do it in 6 for the third star."
   )
 
   tab.click("Play again")
-  pump(tab, "B1 B1 B2 B2 A1 A2 C1 C1 C1 C2 C2 C2")
+  pump(tab, tilt_cottage_for_one_star)
   expect stars_shown(tab) == "1 of 3 stars"
   expect tab.is_visible("But 3 walls are cracked. Keep the plaster whole for a second star.")
 

@@ -3,7 +3,7 @@
 import json
 import random
 import test_tabs { BrowserTab, open_tab }
-import ./player { click_each, open_muted, pump, stars_on_lane, tally, text_of }
+import ./player { click_each, open_muted, pump, stars_on_lane, tally, tilt_cottage_solution, title }
 import ./progress { Progress }
 import ./street
 
@@ -21,7 +21,7 @@ fn bring_back(tab: BrowserTab, saved: Progress) {
 }
 
 fn all_that_shows(tab: BrowserTab) -> List<Text> {
-  [tab.address(), text_of(tab, ".job h2"), tally(tab), stars_on_lane(tab)]
+  [tab.address(), title(tab), tally(tab), stars_on_lane(tab)]
 }
 
 // Wins or pumps in the first four houses.
@@ -53,26 +53,26 @@ test "the house that's chosen again leaves no extra step for Back" {
   bring_back(tab, cottage_won)
   expect tab.address() == "/?house=plasterers-pride"
   tab.back()
-  expect text_of(tab, ".job h2") == "Bog End"
+  expect title(tab) == "Bog End"
 }
 
 test "a player who has made a move, or picked a house, is left where they are" {
   tab = open_muted("/")
-  (clicks, id) = each(
-    ("Pump C1", "tilt-cottage"),
-    ("Pump C1, Undo", "tilt-cottage"),
-    ("Pump C1, Pump C2, Pump B1, Pump B2, Pump C1, Pump C2", "tilt-cottage"),
-    ("Houses", "bog-end"),
+  (pumps, buttons, id) = each<(Str, List<Text>, Str)>(
+    ("C1", [], "tilt-cottage"),
+    ("C1", ["Undo"], "tilt-cottage"),
+    (tilt_cottage_solution, [], "tilt-cottage"),
+    ("", ["Houses", "Bog End, 0 stars"], "bog-end"),
   )
-  click_each(tab, clicks)
-  if id == "bog-end" { tab.click("Bog End, 0 stars") }
+  pump(tab, pumps)
+  for label in buttons { tab.click(label) }
   bring_back(tab, cottage_won)
   expect tab.address() == "/?house={id}"
 }
 
 test "a tab that has followed another's moves starts the house afresh once that one levels it" {
   (idle, other) = (open_muted("/"), open_muted("/"))
-  pump(other, "C1 C2 B1 B2 C1 C2")
+  pump(other, tilt_cottage_solution)
   expect idle.address() == "/?house=tilt-cottage" and tally(idle) == "0 6 0 1/3"
   expect other.address() == "/?house=tilt-cottage" and other.is_visible("Dead level!")
 }

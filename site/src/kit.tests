@@ -1,12 +1,11 @@
 // The moves of Quarry Road, on the page.
 import test_tabs { css, open_tab, role, wait }
 import ./player {
-  click_each, heights, loads, open_muted, open_touch_screen, pump, stars_shown, tally, text_of,
+  cart_with_one_crib, click_each, empty_cart, heights, loads, open_muted, open_touch_screen, pump,
+  stars_shown, tally, text_of, tilt_cottage_solution,
 }
 
 with test_tabs
-
-const empty_cart = "On the cart: 0 chocks, 0 cribs"
 
 const chocked_on_b2 = "The piano, 4 tonnes on B2, chocked. If the piano's chock is pulled, the piano rolls to B1 and B1 sinks 1 notch under 10 tonnes."
 
@@ -100,7 +99,7 @@ test "a crib raises the strength wherever it's shown, and Play again puts it bac
   expect stars_shown(tab) == "3 of 3 stars"
   tab.click("Play again")
   expect text_of(tab, "#jack-3 .load") == "7/8" and tab.count(css(".crib")) == 0
-  expect text_of(tab, "#cart") == "On the cart: 0 chocks, 1 crib"
+  expect text_of(tab, "#cart") == cart_with_one_crib
 }
 
 test "a wasted crib leaves none for the footing that needs it, and the hint is to take moves back" {
@@ -131,7 +130,7 @@ test "the tool in hand isn't carried to Tilt Cottage, which has no cart and only
   expect tab.count(css(".kit, #prompt, .tool, button.piece")) == 0
   expect text_of(tab, ".tally dt").starts_with("Pumps Par")
   for key in ["l", "c"] { tab.press(key) }
-  pump(tab, "C1 C2 B1 B2 C1 C2")
+  pump(tab, tilt_cottage_solution)
   expect stars_shown(tab) == "3 of 3 stars"
 }
 

@@ -1,5 +1,6 @@
 // What's in view on a phone of 390 by 800.
 import test_tabs { BrowserTab, css, role, wait }
+import ./helpers { job_at }
 import ./player { make, open_touch_screen, tally, text_of }
 import ./street
 
@@ -81,10 +82,7 @@ test "the longest reports are in view" {
 test "the result of the last move is in view too, with the whole plan" {
   set_time_limit(2m)
   tab = open_phone("quarrymasters")
-  for move in (street.job_named("quarrymasters") else panic("no such job")).solution {
-    make(tab, move)
-  }
-
+  for move in job_at("quarrymasters").solution { make(tab, move) }
   wait(5s)
   verdict = tab.bounding_box(css(".verdict p"))
   expect tab.bounding_box(css(".blueprint")).y >= 0.0 and verdict.y + verdict.height <= 800.0

@@ -3,6 +3,17 @@ import test_tabs { BrowserTab, css, open_blank_tab, open_tab, wait }
 import ./move { Move }
 import ./tool { tool_for }
 
+// Pumps that level the first two houses in par.
+pub const tilt_cottage_solution = "C1 C2 B1 B2 C1 C2"
+pub const plasterers_pride_solution = "A2 A2 A1 A2 A1 B1 B2 C2"
+
+// Longer ways to level Tilt Cottage: over par, and with three walls cracked.
+pub const tilt_cottage_for_two_stars = "A1 A2 C1 C2 B1 B2 C1 C2 B1 B2 C1 C2"
+pub const tilt_cottage_for_one_star = "B1 B1 B2 B2 A1 A2 C1 C1 C1 C2 C2 C2"
+
+pub const empty_cart = "On the cart: 0 chocks, 0 cribs"
+pub const cart_with_one_crib = "On the cart: 0 chocks, 1 crib"
+
 // The simulated browser has no sound, so a test that makes any has to move to Chromium, which is
 // far slower. Most tests start here for that reason.
 pub fn open_muted(address: Str) -> BrowserTab {
@@ -38,6 +49,10 @@ pub fn heights(tab: BrowserTab) -> Text { tab.texts(css(".jack .height")).join("
 
 // The figures above the plan, from left to right.
 pub fn tally(tab: BrowserTab) -> Text { tab.texts(css(".tally dd")).join(" ") }
+
+pub fn move_count(tab: BrowserTab) -> Text { tab.texts(css(".tally dd"))[0] }
+
+pub fn title(tab: BrowserTab) -> Text { text_of(tab, ".job h2") }
 
 // Clicks each of these, as in "Let down, Let A1 down", and waits for the house to come to rest.
 pub fn click_each(tab: BrowserTab, labels: Str) {

@@ -1,11 +1,8 @@
-import ./helpers { cottage }
+import ./helpers { cottage, job_at }
 import ./job { Job }
 import ./plan { Cart }
-import ./street
 
-fn attempt_at(id: Str, pumps: [Jack]) -> Attempt {
-  (street.job_named(id) else panic("no such job")).replay(as_pumps(pumps))
-}
+fn attempt_at(id: Str, pumps: [Jack]) -> Attempt { job_at(id).replay(as_pumps(pumps)) }
 
 // Browsers hold this text already, so it has to go on meaning the same.
 const saved_text = `{"stars":{"tilt-cottage":3},"unfinished":{"bog-end":[2]}}`

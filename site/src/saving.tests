@@ -2,16 +2,16 @@
 import json
 import random
 import test_tabs { BrowserTab, css, open_blank_tab, wait }
-import ./helpers { open_moves }
+import ./helpers { job_at, open_moves }
 import ./job { Attempt, Job }
 import ./move { Move }
-import ./player { click_each, heights, make, open_muted, pump, stars_on_lane, text_of }
+import ./player {
+  cart_with_one_crib, click_each, empty_cart, heights, make, move_count, open_muted,
+  plasterers_pride_solution, pump, stars_on_lane, text_of, tilt_cottage_solution,
+}
 import ./progress { Progress }
-import ./street
 
 with test_tabs
-
-fn move_count(tab: BrowserTab) -> Text { tab.texts(css(".tally dd"))[0] }
 
 fn count_after_reload(tab: BrowserTab) -> Text {
   tab.reload()
@@ -58,7 +58,7 @@ test "leveling one house keeps the pumps in another" {
   tab = open_muted("/?house=bog-end")
   pump(tab, "C1")
   tab.visit("/?house=tilt-cottage")
-  pump(tab, "C1 C2 B1 B2 C1 C2")
+  pump(tab, tilt_cottage_solution)
   tab.visit("/?house=bog-end")
   expect heights(tab) == "4 3 3 3 2 2" and move_count(tab) == "1"
 }
@@ -88,7 +88,7 @@ test "work on another house, in another tab, leaves this tab's result and its Re
   (one, other) = (open_muted("/?house=tilt-cottage"), open_muted("/?house=bog-end"))
   pump(other, "C1 C2")
   other.click("Undo")
-  pump(one, "C1 C2 B1 B2 C1 C2")
+  pump(one, tilt_cottage_solution)
   other.click("Redo")
   wait(1s)
   expect one.is_visible("Dead level!") and move_count(other) == "2"
@@ -97,7 +97,7 @@ test "work on another house, in another tab, leaves this tab's result and its Re
 test "a house can still be leveled when nothing can be saved" {
   tab = open_muted("/?house=tilt-cottage")
   tab.set_storage_full(true)
-  pump(tab, "C1 C2 B1 B2 C1 C2")
+  pump(tab, tilt_cottage_solution)
   expect tab.is_visible("Dead level!")
 }
 
@@ -137,7 +137,7 @@ test "a star that's won in an early version's tab counts, though today's has sav
 
 test "the front page passes over the houses that were won in either version" {
   tab = open_muted("/?house=plasterers-pride")
-  pump(tab, "A2 A2 A1 A2 A1 B1 B2 C2")
+  pump(tab, plasterers_pride_solution)
   tab.visit("/?house=tilt-cottage")
   tab.store(:local, "progress", `{"stars":{"tilt-cottage":3},"unfinished":{}}`, is_heard: false)
   tab.visit("/")
@@ -158,11 +158,11 @@ test "two tabs take turns with every kind of move, and each keeps the tool in it
   click_each(one, "Chock the piano, Crib")
   click_each(other, "Let down, Let A1 down")
   click_each(one, "Crib B2")
-  expect text_of(other, "#cart") == "On the cart: 0 chocks, 0 cribs"
+  expect text_of(other, "#cart") == empty_cart
   click_each(other, "Pull the piano's chock, Let C2 down")
   expect heights(one) == "3 2 4 4 2 4" and move_count(one) == "5"
   click_each(one, "Undo, Undo, Undo")
-  expect text_of(other, "#cart") == "On the cart: 0 chocks, 1 crib" and move_count(other) == "2"
+  expect text_of(other, "#cart") == cart_with_one_crib and move_count(other) == "2"
 }
 
 // A player's session, as plain lists of moves. Each house's list stands for what's saved.
@@ -226,7 +226,7 @@ test "after any moves, the page and what it has saved agree with plain lists of 
     else => ["soft-corner", "sawyers-row"]
   }
 
-  jobs = ids.map(id => street.job_named(id) else panic("no such job"))
+  jobs = ids.map(id => job_at(id))
   var model = Model { jobs: jobs.list() }
   tab = open_muted("/?house={ids[0]}")
   tab.set_frame_rate(2)

@@ -2,7 +2,10 @@
 import json
 import random
 import test_tabs { BrowserTab, open_blank_tab }
-import ./player { open_muted, pump, stars_on_lane, tally }
+import ./player {
+  open_muted, plasterers_pride_solution, pump, stars_on_lane, tally, tilt_cottage_for_one_star,
+  tilt_cottage_for_two_stars, tilt_cottage_solution,
+}
 import ./progress { Progress }
 import ./street
 
@@ -10,10 +13,10 @@ with test_tabs
 
 // Ways to level the first two houses: the house's place on the street, its stars and the pumps.
 const wins: List<(Int, Int, Text)> = [
-  (0, 1, "B1 B1 B2 B2 A1 A2 C1 C1 C1 C2 C2 C2"),
-  (0, 2, "A1 A2 C1 C2 B1 B2 C1 C2 B1 B2 C1 C2"),
-  (0, 3, "C1 C2 B1 B2 C1 C2"),
-  (1, 3, "A2 A2 A1 A2 A1 B1 B2 C2"),
+  (0, 1, tilt_cottage_for_one_star),
+  (0, 2, tilt_cottage_for_two_stars),
+  (0, 3, tilt_cottage_solution),
+  (1, 3, plasterers_pride_solution),
 ]
 
 // As 68ec6e7 saves a win. It also leaves Bog End two pumps in.
@@ -83,7 +86,7 @@ test "stars that the page has shown aren't lost with what an early version saved
 
 test "nor are those that are won just before the saves from a killed browser come back" {
   tab = open_muted("/?house=tilt-cottage")
-  pump(tab, "C1 C2 B1 B2 C1 C2")
+  pump(tab, tilt_cottage_solution)
   tab.store(:unsent, "progress", `{"stars":{"bog-end":2}}`)
   expect stars_on_lane(tab) == "5 of 36 stars"
   tab.reload()
