@@ -216,14 +216,6 @@ test "the scene keeps its size when a hint and a forecast fill a short window" {
   expect tab.count(css("#forecast")) == 1 and tab.bounding_box(css(".scene")).height == height
 }
 
-test "the sound can be turned off, and stays off" {
-  tab = open_tab("/")
-  tab.click("Turn sound off")
-  tab.reload()
-  tab.click("Turn sound on")
-  expect tab.is_visible("Turn sound off")
-}
-
 test "with the sound on, sinking, cracking, rolling and winning all play out" {
   set_time_limit(2m)
   tab = open_tab("/?house=piano-teachers")

@@ -1,4 +1,5 @@
-import test_tabs { BrowserTab, css, open_blank_tab, open_tab, wait }
+// Winning houses, and choosing one from Houses or by its address.
+import test_tabs { css, open_blank_tab, open_tab, wait }
 import time
 import ./player {
   click_each, heights, make, open_muted, pump, stars_shown, tally, tilt_cottage_for_one_star,
@@ -50,21 +51,6 @@ test "a level house takes no more pumps, but its last pump can be undone" {
   expect tally(tab) == "6 6 0 3/3" and tab.is_visible("Dead level!")
   tab.click("Undo")
   expect heights(tab) == "4 4 4 4 4 3" and not tab.is_visible("Dead level!")
-}
-
-test "each house keeps its unfinished work, through a reload and a visit to another" {
-  tab = open_muted("/?house=bog-end")
-  pump(tab, "C1 C2")
-  tab.click("Houses")
-  tab.click("Foursquare, 0 stars")
-  expect title(tab) == "Foursquare" and tally(tab) == "0 14 0 2/4" and tab.is_disabled("Undo")
-  expect tab.count(css("dialog")) == 0
-
-  tab.back()
-  expect heights(tab) == "4 3 3 3 2 3"
-  tab.reload()
-  tab.click("Undo")
-  expect heights(tab) == "4 3 3 3 2 2" and tally(tab) == "1 8 0 1/3"
 }
 
 test "leaving for a smaller house while a pump plays out leaves nothing of the old one" {
@@ -139,22 +125,6 @@ test "the address is rewritten to name the house, and leaves no extra step for B
   expect tab.address() == "/?house={id}"
   tab.back()
   expect title(tab) == "Bog End"
-}
-
-test "saved pumps that don't fit the house are passed over" {
-  tab = open_muted("/")
-  tab.store(:unsent, "progress", `{"stars":{},"unfinished":{"tilt-cottage":[2,99,5]}}`)
-  tab.reload()
-  expect heights(tab) == "4 3 3 4 3 3" and tally(tab) == "2 6 0 2/3"
-}
-
-test "two tabs keep each other's stars" {
-  (one, other) = (open_muted("/?house=tilt-cottage"), open_muted("/?house=bog-end"))
-  pump(other, "C1")
-  pump(one, tilt_cottage_solution)
-  pump(other, "C2 B1 C1 A2 C2 B2 B2")
-  one.click("Houses")
-  expect one.texts(css("#earned")) == ["6 of 36 stars"]
 }
 
 test "the house of the day can be played from its hints, and keeps its stars" {

@@ -2,7 +2,7 @@
 // later, as an outside change. The scripts in test/ kill a real browser.
 import json
 import random
-import test_tabs { BrowserTab, open_tab }
+import test_tabs { BrowserTab, open_blank_tab, open_tab }
 import ./player { click_each, open_muted, pump, stars_on_lane, tally, tilt_cottage_solution, title }
 import ./progress { Progress }
 import ./street
@@ -70,11 +70,35 @@ test "a player who has made a move, or picked a house, is left where they are" {
   expect tab.address() == "/?house={id}"
 }
 
-test "a tab that has followed another's moves starts the house afresh once that one levels it" {
-  (idle, other) = (open_muted("/"), open_muted("/"))
-  pump(other, tilt_cottage_solution)
-  expect idle.address() == "/?house=tilt-cottage" and tally(idle) == "0 6 0 1/3"
-  expect other.address() == "/?house=tilt-cottage" and other.is_visible("Dead level!")
+// A killed browser can lose `:local`, and afterward puts `:unsent` back a moment late.
+test "stars that the page has shown aren't lost with what an early version saved" {
+  tab = open_muted("/?house=bog-end")
+  pump(tab, "C1")
+  is_heard = each(true, false)
+  tab.store(:local, "progress", `{"stars":{"tilt-cottage":3},"unfinished":{}}`, is_heard: is_heard)
+  if not is_heard { tab.reload() }
+  expect stars_on_lane(tab) == "3 of 36 stars"
+  tab.store(:local, "progress", none)
+  tab.reload()
+  expect stars_on_lane(tab) == "3 of 36 stars" and tally(tab).starts_with("1 ")
+}
+
+test "nor are those that are won just before the saves from a killed browser come back" {
+  tab = open_muted("/?house=tilt-cottage")
+  pump(tab, tilt_cottage_solution)
+  tab.store(:unsent, "progress", `{"stars":{"bog-end":2}}`)
+  expect stars_on_lane(tab) == "5 of 36 stars"
+  tab.reload()
+  expect stars_on_lane(tab) == "5 of 36 stars"
+}
+
+test "an earlier version's choice of silence doesn't undo a later one that a kill held back" {
+  tab = open_blank_tab()
+  tab.store(:local, "muted", "true")
+  tab.visit("/")
+  tab.store(:unsent, "muted", "false")
+  tab.reload()
+  expect tab.is_visible("Turn sound off")
 }
 
 // Only `:unsent` outlasts a kill.

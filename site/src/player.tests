@@ -76,3 +76,8 @@ pub fn stars_on_lane(tab: BrowserTab) -> Text {
   tab.click("Close")
   earned
 }
+
+pub fn count_after_reload(tab: BrowserTab) -> Text {
+  tab.reload()
+  move_count(tab)
+}

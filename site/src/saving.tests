@@ -1,22 +1,18 @@
-// What the page saves, and what a reload brings back.
+// What one tab saves, and what a reload brings back. tabs.tests has two tabs, versions.tests has
+// earlier versions, and killed.tests has a killed browser.
 import json
 import random
-import test_tabs { BrowserTab, css, open_blank_tab, wait }
+import test_tabs { BrowserTab, css, open_tab, wait }
 import ./helpers { job_at, open_moves }
 import ./job { Attempt, Job }
 import ./move { Move }
 import ./player {
-  cart_with_one_crib, click_each, empty_cart, heights, make, move_count, open_muted,
-  plasterers_pride_solution, pump, stars_on_lane, text_of, tilt_cottage_solution,
+  count_after_reload, heights, make, move_count, open_muted, pump, tally, tilt_cottage_solution,
+  title,
 }
 import ./progress { Progress }
 
 with test_tabs
-
-fn count_after_reload(tab: BrowserTab) -> Text {
-  tab.reload()
-  move_count(tab)
-}
 
 test "Undo is saved" {
   tab = open_muted("/")
@@ -71,29 +67,6 @@ test "a wall that cracks as its jack sinks straight back is still cracked after 
   expect tab.attribute(css(".wall.cracked"), "aria-label") == "Wall B2 to C2, cracked"
 }
 
-test "a tab that was left open doesn't save over the work that another has done on its house" {
-  left_open = open_muted("/?house=bog-end")
-  pump(left_open, "C1")
-  other = open_muted("/?house=bog-end")
-  pump(other, "C2 B1 C1")
-  pump(left_open, "A2")
-  expect count_after_reload(other) == "5"
-  other.click("Undo")
-  wait(1s)
-  left_open.click("Undo")
-  expect count_after_reload(other) == "3" and heights(left_open) == "4 4 3 3 2 3"
-}
-
-test "work on another house, in another tab, leaves this tab's result and its Redo alone" {
-  (one, other) = (open_muted("/?house=tilt-cottage"), open_muted("/?house=bog-end"))
-  pump(other, "C1 C2")
-  other.click("Undo")
-  pump(one, tilt_cottage_solution)
-  other.click("Redo")
-  wait(1s)
-  expect one.is_visible("Dead level!") and move_count(other) == "2"
-}
-
 test "a house can still be leveled when nothing can be saved" {
   tab = open_muted("/?house=tilt-cottage")
   tab.set_storage_full(true)
@@ -101,68 +74,34 @@ test "a house can still be leveled when nothing can be saved" {
   expect tab.is_visible("Dead level!")
 }
 
-const from_earlier_version = `{"stars":{"tilt-cottage":3},"unfinished":{"bog-end":[2,5]}}`
-
-test "what an earlier version saved is carried on, and doesn't come back once it's undone" {
-  tab = open_blank_tab()
-  tab.store(:local, "progress", from_earlier_version)
-  tab.visit("/")
-  expect tab.address() == "/?house=plasterers-pride"
-  tab.click("Turn sound off")
-  pump(tab, "A2")
-  tab.visit("/?house=bog-end")
-  expect move_count(tab) == "2"
-  tab.click("Restart")
-  expect count_after_reload(tab) == "0"
-  tab.click("Houses")
-  expect tab.is_visible("Tilt Cottage, 3 stars")
-}
-
-test "until its first save, a tab follows one that's still running an earlier version" {
+test "each house keeps its unfinished work, through a reload and a visit to another" {
   tab = open_muted("/?house=bog-end")
-  tab.store(:local, "progress", from_earlier_version)
-  pump(tab, "B1")
-  expect count_after_reload(tab) == "3"
+  pump(tab, "C1 C2")
+  tab.click("Houses")
+  tab.click("Foursquare, 0 stars")
+  expect title(tab) == "Foursquare" and tally(tab) == "0 14 0 2/4" and tab.is_disabled("Undo")
+  expect tab.count(css("dialog")) == 0
+
+  tab.back()
+  expect heights(tab) == "4 3 3 3 2 3"
+  tab.reload()
+  tab.click("Undo")
+  expect heights(tab) == "4 3 3 3 2 2" and tally(tab) == "1 8 0 1/3"
 }
 
-test "a star that's won in an early version's tab counts, though today's has saved since" {
-  tab = open_blank_tab()
-  tab.store(:local, "progress", `{"stars":{"tilt-cottage":3},"unfinished":{}}`)
-  tab.visit("/?house=bog-end")
-  tab.click("Turn sound off")
-  pump(tab, "C1")
-  tab.store(:local, "progress", `{"stars":{"tilt-cottage":3,"plasterers-pride":3},"unfinished":{}}`)
-  expect count_after_reload(tab) == "1" and stars_on_lane(tab) == "6 of 36 stars"
-}
-
-test "the front page passes over the houses that were won in either version" {
-  tab = open_muted("/?house=plasterers-pride")
-  pump(tab, plasterers_pride_solution)
-  tab.visit("/?house=tilt-cottage")
-  tab.store(:local, "progress", `{"stars":{"tilt-cottage":3},"unfinished":{}}`, is_heard: false)
-  tab.visit("/")
-  expect tab.address() == "/?house=bog-end" and stars_on_lane(tab) == "6 of 36 stars"
-}
-
-test "two pumps on Bog End, saved before there were other moves, can still be undone" {
+test "saved pumps that don't fit the house are passed over" {
   tab = open_muted("/")
-  tab.store(:unsent, "progress", from_earlier_version)
-  tab.visit("/?house=bog-end")
-  expect heights(tab) == "4 3 3 3 2 3" and move_count(tab) == "2"
-  click_each(tab, "Undo, Undo")
-  expect heights(tab) == "4 3 2 3 2 2"
+  tab.store(:unsent, "progress", `{"stars":{},"unfinished":{"tilt-cottage":[2,99,5]}}`)
+  tab.reload()
+  expect heights(tab) == "4 3 3 4 3 3" and tally(tab) == "2 6 0 2/3"
 }
 
-test "two tabs take turns with every kind of move, and each keeps the tool in its hand" {
-  (one, other) = (open_muted("/?house=belt-and-braces"), open_muted("/?house=belt-and-braces"))
-  click_each(one, "Chock the piano, Crib")
-  click_each(other, "Let down, Let A1 down")
-  click_each(one, "Crib B2")
-  expect text_of(other, "#cart") == empty_cart
-  click_each(other, "Pull the piano's chock, Let C2 down")
-  expect heights(one) == "3 2 4 4 2 4" and move_count(one) == "5"
-  click_each(one, "Undo, Undo, Undo")
-  expect text_of(other, "#cart") == cart_with_one_crib and move_count(other) == "2"
+test "the sound can be turned off, and stays off" {
+  tab = open_tab("/")
+  tab.click("Turn sound off")
+  tab.reload()
+  tab.click("Turn sound on")
+  expect tab.is_visible("Turn sound off")
 }
 
 // A player's session, as plain lists of moves. Each house's list stands for what's saved.

@@ -1,15 +1,68 @@
-// One browser, in which today's page and a tab of an early version both save.
+// What earlier versions have saved, or go on saving from a tab that was left open.
 import json
 import random
 import test_tabs { BrowserTab, open_blank_tab }
 import ./player {
-  open_muted, plasterers_pride_solution, pump, stars_on_lane, tally, tilt_cottage_for_one_star,
-  tilt_cottage_for_two_stars, tilt_cottage_solution,
+  click_each, count_after_reload, heights, move_count, open_muted, plasterers_pride_solution, pump,
+  stars_on_lane, tally, tilt_cottage_for_one_star, tilt_cottage_for_two_stars,
+  tilt_cottage_solution,
 }
 import ./progress { Progress }
 import ./street
 
 with test_tabs
+
+const from_earlier_version = `{"stars":{"tilt-cottage":3},"unfinished":{"bog-end":[2,5]}}`
+
+test "what an earlier version saved is carried on, and doesn't come back once it's undone" {
+  tab = open_blank_tab()
+  tab.store(:local, "progress", from_earlier_version)
+  tab.visit("/")
+  expect tab.address() == "/?house=plasterers-pride"
+  tab.click("Turn sound off")
+  pump(tab, "A2")
+  tab.visit("/?house=bog-end")
+  expect move_count(tab) == "2"
+  tab.click("Restart")
+  expect count_after_reload(tab) == "0"
+  tab.click("Houses")
+  expect tab.is_visible("Tilt Cottage, 3 stars")
+}
+
+test "until its first save, a tab follows one that's still running an earlier version" {
+  tab = open_muted("/?house=bog-end")
+  tab.store(:local, "progress", from_earlier_version)
+  pump(tab, "B1")
+  expect count_after_reload(tab) == "3"
+}
+
+test "a star that's won in an early version's tab counts, though today's has saved since" {
+  tab = open_blank_tab()
+  tab.store(:local, "progress", `{"stars":{"tilt-cottage":3},"unfinished":{}}`)
+  tab.visit("/?house=bog-end")
+  tab.click("Turn sound off")
+  pump(tab, "C1")
+  tab.store(:local, "progress", `{"stars":{"tilt-cottage":3,"plasterers-pride":3},"unfinished":{}}`)
+  expect count_after_reload(tab) == "1" and stars_on_lane(tab) == "6 of 36 stars"
+}
+
+test "the front page passes over the houses that were won in either version" {
+  tab = open_muted("/?house=plasterers-pride")
+  pump(tab, plasterers_pride_solution)
+  tab.visit("/?house=tilt-cottage")
+  tab.store(:local, "progress", `{"stars":{"tilt-cottage":3},"unfinished":{}}`, is_heard: false)
+  tab.visit("/")
+  expect tab.address() == "/?house=bog-end" and stars_on_lane(tab) == "6 of 36 stars"
+}
+
+test "two pumps on Bog End, saved before there were other moves, can still be undone" {
+  tab = open_muted("/")
+  tab.store(:unsent, "progress", from_earlier_version)
+  tab.visit("/?house=bog-end")
+  expect heights(tab) == "4 3 3 3 2 3" and move_count(tab) == "2"
+  click_each(tab, "Undo, Undo")
+  expect heights(tab) == "4 3 2 3 2 2"
+}
 
 // Ways to level the first two houses: the house's place on the street, its stars and the pumps.
 const wins: List<(Int, Int, Text)> = [
@@ -71,28 +124,6 @@ test "whichever version saves when, a house has its best stars, and today's move
   }
 }
 
-// A killed browser can lose `:local`, and afterward puts `:unsent` back a moment late.
-test "stars that the page has shown aren't lost with what an early version saved" {
-  tab = open_muted("/?house=bog-end")
-  pump(tab, "C1")
-  is_heard = each(true, false)
-  tab.store(:local, "progress", `{"stars":{"tilt-cottage":3},"unfinished":{}}`, is_heard: is_heard)
-  if not is_heard { tab.reload() }
-  expect stars_on_lane(tab) == "3 of 36 stars"
-  tab.store(:local, "progress", none)
-  tab.reload()
-  expect stars_on_lane(tab) == "3 of 36 stars" and tally(tab).starts_with("1 ")
-}
-
-test "nor are those that are won just before the saves from a killed browser come back" {
-  tab = open_muted("/?house=tilt-cottage")
-  pump(tab, tilt_cottage_solution)
-  tab.store(:unsent, "progress", `{"stars":{"bog-end":2}}`)
-  expect stars_on_lane(tab) == "5 of 36 stars"
-  tab.reload()
-  expect stars_on_lane(tab) == "5 of 36 stars"
-}
-
 test "a tab that saves an early version's stars still follows a move that it had missed" {
   tab = open_muted("/?house=bog-end")
   pump(tab, "C1")
@@ -111,13 +142,4 @@ test "the sound stays as an earlier version left it, until it's changed in this 
   tab.click(offered)
   tab.reload()
   expect tab.is_visible(other)
-}
-
-test "an earlier version's choice of silence doesn't undo a later one that a kill held back" {
-  tab = open_blank_tab()
-  tab.store(:local, "muted", "true")
-  tab.visit("/")
-  tab.store(:unsent, "muted", "false")
-  tab.reload()
-  expect tab.is_visible("Turn sound off")
 }
