@@ -2,7 +2,7 @@
 // Levels a house in Chromium, kills the browser, and checks which house the site then opens.
 import assert from "node:assert/strict"
 import { setTimeout as sleep } from "node:timers/promises"
-import { click, expectText, kill, open, useNewProfile } from "./support/chromium.mjs"
+import { click, expectText, kill, killAndReopen, open, tiltCottageSolution, useNewProfile } from "./support/chromium.mjs"
 
 // After quick pumps the page opens with nothing saved, and after slow ones with only the first few.
 const cases = [
@@ -15,15 +15,12 @@ for (const { pause, typed, id, title } of cases) {
   useNewProfile()
   let run = await open()
   await expectText(run, ".job h2", "Tilt Cottage")
-  for (const jack of [2, 5, 1, 4, 2, 5]) {
+  for (const jack of tiltCottageSolution) {
     await sleep(pause)
     await click(run, `#jack-${jack}`)
   }
 
-  await sleep(3000)
-  await kill()
-
-  run = await open(typed)
+  run = await killAndReopen(typed)
   await expectText(run, ".tally dt", "Pumps")
   await click(run, "[aria-label=Houses]")
   await expectText(run, "#earned", "3 of 36 stars")

@@ -84,6 +84,15 @@ export async function open(house) {
   return run
 }
 
+// Kills the browser when it would hurt, and starts it again as `open` does. Three seconds is time
+// enough for a save that's meant to outlast a kill. It isn't for one in local storage alone, which
+// Chromium holds back for at least five.
+export async function killAndReopen(house) {
+  await sleep(3000)
+  await kill()
+  return open(house)
+}
+
 export async function expectValue(run, expression, expected) {
   for (let tries = 0; tries < 200 && await run(expression) !== expected; tries++) await sleep(100)
   assert.equal(await run(expression), expected, `${expression} should be "${expected}"`)
@@ -93,3 +102,6 @@ export const expectText = (run, selector, expected) =>
   expectValue(run, `document.querySelector("${selector}")?.textContent`, expected)
 
 export const click = (run, selector) => run(`document.querySelector("${selector}").click()`)
+
+// The jacks to pump, which are C1, C2, B1, B2, C1 and C2.
+export const tiltCottageSolution = [2, 5, 1, 4, 2, 5]
