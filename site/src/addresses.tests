@@ -6,7 +6,7 @@ import test_tabs { css }
 import time
 import ./helpers { job_at }
 import ./job { Job }
-import ./player { heights, open_muted, tally }
+import ./player { heights, open_muted, tally, text_of }
 
 // All that a player can tell about a house, in words that don't depend on how a Job is laid out.
 fn described(job: Job) -> Text {
@@ -97,4 +97,15 @@ test "the page builds the same houses" with test_tabs {
     expect tab.texts(css(".wall .limit")) == plan.walls.map(wall => "±{wall.limit}")
     expect tally(tab).starts_with("0 {job.par()} 0 ")
   }
+}
+
+test "the page shows plot 5000 and yard 5000 as it always has" with test_tabs {
+  plot = open_muted("/?house=plot-5000")
+  expect heights(plot) == "2 1 2 3 2 3 2 4" and tally(plot).starts_with("0 13 ")
+  expect text_of(plot, ".jack .load") == "7/7 13/18 13/18 6/8 5/15 13/18 6/18 9/15"
+
+  yard = open_muted("/?house=yard-5000")
+  expect heights(yard) == "3 5 3 4 5 4 2 4" and tally(yard).starts_with("0 7 ")
+  expect text_of(yard, ".jack .load") == "4/8 14/22 7/12 7/15 9/15 9/22 12/15 8/15"
+  expect text_of(yard, "#cart") == "On the cart: 1 chock, 0 cribs"
 }

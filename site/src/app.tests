@@ -1,6 +1,9 @@
 import random
-import test_tabs { css, open_blank_tab, open_tab, wait }
-import ./player { heights, open_muted, open_touch_screen, pump, tally }
+import test_tabs { css, open_blank_tab, open_tab, role, wait }
+import ./player {
+  description, heights, move_count, open_muted, open_touch_screen, pump, stars_shown, tally,
+  tilt_cottage_solution,
+}
 
 with test_tabs
 
@@ -112,6 +115,20 @@ test "a jack at the top of its travel says so, and costs no pump" {
   tab.click(css("#footing-0"))
   expect heights(tab) == "7 3 2 4 3 2" and tally(tab) == "3 6 2 1/3"
   expect tab.texts(css("#forecast")) == ["A1 won't go any higher."]
+}
+
+test "a level house with no cart says nothing to a click, unless the jack is at the top" {
+  tab = open_muted("/")
+  pump(tab, tilt_cottage_solution)
+  tab.click(css("#footing-0"))
+  expect tab.count(css("#forecast, [role=alert]")) == 0 and move_count(tab) == "6"
+  expect description(tab, "Pump A1") == "Height 4, carrying 6 tonnes on soil that bears 15"
+
+  tab.click("Play again")
+  pump(tab, "C1 C2 A1 A2 B1 B2 ".repeat(3) + tilt_cottage_solution)
+  expect heights(tab) == "7 7 7 7 7 7" and stars_shown(tab) == "2 of 3 stars"
+  tab.click(css("#footing-0"))
+  expect tab.texts(role(:alert)) == ["A1 won't go any higher."] and move_count(tab) == "24"
 }
 
 test "a hint names a jack until the next pump, and after a mistake offers to take it back" {

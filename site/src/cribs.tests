@@ -66,6 +66,37 @@ test "taking a crib back is one step for Undo and Redo, and is saved for every t
   expect text_of(tab, "#cart") == cart_with_one_crib
 }
 
+test "Undo puts two cribs back one at a time, each with the report that it had" {
+  tab = open_muted("/?house=sawyers-row")
+  click_each(tab, "Crib, Crib A1, Crib D1, Take back A1's crib, Take back D1's crib")
+  expect move_count(tab) == "0" and text_of(tab, "#cart") == "On the cart: 0 chocks, 2 cribs"
+  tab.click("Undo")
+  expect move_count(tab) == "1"
+  expect text_of(tab, "#report")
+    == "A1's crib is taken back to the cart, so laying it no longer counts and A1 bears 15 tonnes."
+  tab.click("Undo")
+  expect move_count(tab) == "2" and text_of(tab, "#cart") == empty_cart
+  expect text_of(tab, "#report") == "D1 is cribbed to bear 18 tonnes."
+}
+
+test "taking a crib back drops the hint, and its report outlasts a Restart that's undone" {
+  tab = with_c1_cribbed()
+  tab.click("Hint")
+  expect tab.is_visible("Take back 3 moves")
+  tab.click("Take back C1's crib")
+  expect tab.count(css(".hint")) == 0 and move_count(tab) == "2"
+  click_each(tab, "Pump, Hint")
+  expect tab.is_visible("“I'd crib A2 next.”") and text_of(tab, "[aria-pressed=true]") == "Crib"
+
+  tab.click("Restart")
+  expect text_of(tab, "#report") == "Choose a jack to crib it, on the plan or under the house."
+  tab.click("Undo")
+  expect move_count(tab) == "2" and text_of(tab, "#report") == c1_taken_back
+  tab.reload()
+  expect move_count(tab) == "2" and text_of(tab, "#cart") == cart_with_one_crib
+  expect text_of(tab, "#report") == "C2 goes up a notch."
+}
+
 test "a crib that's taken back under the house is no longer drawn anywhere" {
   tab = open_muted("/?house=soft-corner")
   click_each(tab, "Crib, Crib A2, Pump, Pump C2, Crib")

@@ -1,8 +1,8 @@
 // The moves of Quarry Road, on the page.
 import test_tabs { css, open_tab, role, wait }
 import ./player {
-  cart_with_one_crib, click_each, empty_cart, heights, loads, open_muted, open_touch_screen, pump,
-  stars_shown, tally, text_of, tilt_cottage_solution,
+  cart_with_one_crib, click_each, description, empty_cart, heights, loads, move_count, open_muted,
+  open_touch_screen, pump, stars_shown, tally, text_of, tilt_cottage_solution,
 }
 
 with test_tabs
@@ -113,6 +113,22 @@ test "a wasted crib leaves none for the footing that needs it, and the hint is t
   expect heights(tab) == "4 4 4 2 4 2" and tally(tab).starts_with("2 5 ")
   click_each(tab, "Hint, Take back 2 moves")
   expect text_of(tab, "#jack-2 .load") == "8/15" and tally(tab).starts_with("0 5 ")
+}
+
+test "a reason is shown once, and is an alert only from the click until another tool is picked" {
+  tab = open_muted("/?house=belt-and-braces")
+  reason = "There's no chock on the cart."
+  click_each(tab, "Chock the piano")
+  tab.hover("Chock the bookcase")
+  expect tab.count(css("p", text: reason)) == 1 and tab.count(role(:alert)) == 0
+  expect description(tab, "Chock the bookcase") == "The bookcase, 2 tonnes on B2. {reason}"
+
+  tab.click(css(".bookcase"))
+  expect tab.count(css("p", text: reason)) == 1 and tab.texts(role(:alert)) == [reason]
+  expect move_count(tab) == "1" and text_of(tab, "#report") == "The piano is chocked on B2."
+
+  tab.press("l")
+  expect tab.count(css("p", text: reason)) == 1 and tab.count(role(:alert)) == 0
 }
 
 test "a move that's refused leaves Redo alone" {

@@ -62,6 +62,11 @@ pub fn click_each(tab: BrowserTab, labels: Str) {
 
 pub fn text_of(tab: BrowserTab, selector: Str) -> Text { tab.texts(css(selector)).join(" ") }
 
+// What a screen reader reads as the focus arrives at a jack or a piece.
+pub fn description(tab: BrowserTab, target: Str) -> Text {
+  tab.attribute(target, "aria-description") else panic("no description")
+}
+
 // The loads on the plan, without the strengths.
 pub fn loads(tab: BrowserTab) -> Text {
   tab.texts(css(".jack .load")).map(marked => Text(marked.cut('/').0)).join(" ")

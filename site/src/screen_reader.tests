@@ -1,14 +1,9 @@
 // What a screen reader is given for the jack or piece that has the focus.
 import random
 import test_tabs { BrowserTab, css, role, wait }
-import ./player { click_each, open_muted, text_of }
+import ./player { click_each, description, open_muted, text_of }
 
 with test_tabs
-
-// This is read as the focus arrives.
-fn description(tab: BrowserTab, target: Str) -> Text {
-  tab.attribute(target, "aria-description") else panic("no description")
-}
 
 // This is read when it changes while the focus stays.
 fn announced(tab: BrowserTab) -> Text { text_of(tab, ".blueprint [aria-live]") }
