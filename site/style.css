@@ -89,8 +89,8 @@ main {
 .tally dd { margin: 0; font: 700 1.5rem / 1.1 var(--font-heading); font-variant-numeric: lining-nums; }
 .tally .over dd { color: var(--destructive); }
 
-.tools { display: flex; gap: 0.4rem; }
-.tools button { flex: 1; padding-inline: 0.4rem; touch-action: manipulation; }
+.controls { display: flex; gap: 0.4rem; }
+.controls button { flex: 1; padding-inline: 0.4rem; touch-action: manipulation; }
 
 /* On a narrow screen, the plan goes under the house. */
 @media (max-width: 860px) {

@@ -120,7 +120,7 @@ for (const scheme of ["dark", "light"]) {
 
   await kill()
   await openInTheme("belt-and-braces", "Belt and Braces", scheme)
-  for (const button of ["#piece-0", ".tools > :last-child"]) await click(run, button)
+  for (const button of ["#piece-0", ".controls > :last-child"]) await click(run, button)
   await expectValue(run, listOf(".chocked, .blueprint .advised", "it.id"), "piece-0; jack-1")
   whole = await picture()
   await expectClearJacks(scheme)

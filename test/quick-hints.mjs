@@ -24,7 +24,7 @@ for (const [house, moves] of games) {
   await expectText(run, ".tally dd", `${moves.length}`)
   const milliseconds = await run(`{
     const start = performance.now()
-    document.querySelector(".tools button:last-child").click()
+    document.querySelector(".controls button:last-child").click()
     performance.now() - start
   }`)
   assert.match(await run(`document.querySelector("#hint").textContent`), /Take back|next/)

@@ -56,7 +56,7 @@ view Page() {
         <Tally/>
         if game.shown.plan.has_cart() { <Kit/> }
         <Blueprint house={game.shown}/>
-        <Tools/>
+        <Controls/>
         if game.is_level { <Verdict on.browse={@open_dialog = :houses}/> } else { <Commentary/> }
 
         // This comes last, so that it moves no button from under a finger when it goes.
@@ -88,9 +88,9 @@ view Tally() {
   </dl>
 }
 
-view Tools() {
-  <div class="tools">
-    <button disabled={not game.can_undo} on.click={game.take_back()}>
+view Controls() {
+  <div class="controls">
+    <button disabled={not game.can_undo} on.click={game.undo()}>
       <Icon name={icons.undo_2}/>"Undo"
     </button>
     <button disabled={not game.can_redo} on.click={game.redo()}>

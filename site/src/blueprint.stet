@@ -7,7 +7,7 @@ import ./kit { tool_icon }
 import ./move { can_make }
 import ./plan { Furniture, Jack, Plan }
 import ./tool { Target }
-import ./wording { capitalized, order, take_back_order }
+import ./wording { capitalized, crib_back_order, order }
 
 pub view Blueprint(house: House) {
   plan = house.plan
@@ -58,7 +58,7 @@ view MoveButton(house: House, target: Target, description: Str, children: view()
   preview = game.preview_at(target)
   move = game.move_at(target)
   (label, is_possible) = match game.crib_at(target) {
-    some(jack) => (take_back_order(house, jack), game.can_take_crib_back(jack))
+    some(jack) => (crib_back_order(house, jack), game.can_take_crib_back(jack))
     none => (order(house, move), not house.is_level() and can_make(house, move))
   }
 

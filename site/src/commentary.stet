@@ -2,7 +2,7 @@
 import icons { Icon }
 import ./foreman { Advice }
 import ./game
-import ./wording { count_of_moves, order, take_back_report }
+import ./wording { count_of_moves, crib_back_report, order }
 
 pub view Commentary() {
   <div class="commentary">
@@ -10,7 +10,7 @@ pub view Commentary() {
       if game.advice is some(advice) {
         <Hint advice={advice}/>
       } else if game.crib_taken_back is some(jack) {
-        <p id="report">{take_back_report(game.shown, jack)}</p>
+        <p id="report">{crib_back_report(game.shown, jack)}</p>
       } else if game.latest is some(latest) {
         <p id="report" class.harm={latest.does_harm()}>{latest.report()}</p>
       } else {
@@ -35,9 +35,9 @@ view Hint(advice: Advice) {
     <Icon name={icons.hard_hat}/>
     match advice {
       :make(move) => <span>"“I'd {order(game.shown, move)} next.”"</span>
-      :take_back(count) => {
+      :rewind(count) => {
         <span>"“I can't see three stars from here.”"</span>
-        <button class="small" on.click={game.take_back_several(count)}>
+        <button class="small" on.click={game.rewind(count)}>
           "Take back {count_of_moves(game.shown, count)}"
         </button>
       }

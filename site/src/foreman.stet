@@ -7,12 +7,12 @@ import ./move { Move, as_pumps, can_make }
 import ./plan { Corner, Jack }
 import ./settle { settled }
 
-pub type Advice = make(Move) | take_back(count: Size)
+pub type Advice = make(Move) | rewind(count: Size)
 
 // The next move, or else the fewest moves to take back. There's no advice for a level house.
 pub fn advise(job: Job, moves: [Move]) -> Advice? {
   claim (result is none) == job.replay(moves).house.is_level()
-  claim if result is some(:take_back(count)) { 1 <= count <= moves.size }
+  claim if result is some(:rewind(count)) { 1 <= count <= moves.size }
 
   if job.replay(moves).house.is_level() { return none }
 
@@ -24,7 +24,7 @@ pub fn advise(job: Job, moves: [Move]) -> Advice? {
       search.first_move(job.replay(moves[..kept]).house, job.par() - kept) else continue
     }
 
-    return if kept == moves.size { :make(next) } else { :take_back(moves.size - kept) }
+    return if kept == moves.size { :make(next) } else { :rewind(moves.size - kept) }
   }
 
   panic("a job's solution works from its start")

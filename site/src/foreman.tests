@@ -10,8 +10,8 @@ test "the foreman keeps a player's own good start, and takes back only the mista
   expect advise(job, as_pumps([5, 2, 2])) == :make(:pump(1))
 
   // Raising B2 first leaves the piano nowhere to roll.
-  expect advise(job, as_pumps([5, 2, 2, 4])) == :take_back(1)
-  expect advise(job, as_pumps([5, 2, 2, 4, 5, 5])) == :take_back(3)
+  expect advise(job, as_pumps([5, 2, 2, 4])) == :rewind(1)
+  expect advise(job, as_pumps([5, 2, 2, 4, 5, 5])) == :rewind(3)
   expect advise(job, job.solution) is none
 }
 
@@ -31,7 +31,7 @@ fn expect_three_stars_from(job: Job, so_far: Attempt) {
   var attempt = copy so_far
   if attempt.house.is_level() { return }
 
-  if advise(job, attempt.moves) is some(:take_back(count)) { attempt = attempt.earlier(count) }
+  if advise(job, attempt.moves) is some(:rewind(count)) { attempt = attempt.earlier(count) }
 
   while advise(job, attempt.moves) is some(advice) {
     :make(move) = advice else panic("he changed his mind")
@@ -57,7 +57,7 @@ test "he names any kind of move, and takes back a crib that's wasted" {
   expect advise(quarry.jobs[0], [:pump(5), :pump(2)]) == :make(:let_down(0))
   expect advise(quarry.jobs[1], [:pump(4)]) == :make(:chock(0))
   expect advise(quarry.jobs[2], [:pump(5), :pump(5)]) == :make(:crib(3))
-  expect advise(quarry.jobs[2], [:crib(2), :pump(3)]) == :take_back(2)
+  expect advise(quarry.jobs[2], [:crib(2), :pump(3)]) == :rewind(2)
 }
 
 test "his advice earns three stars in a made-up house too" (plot: u16, choices: [u8]) {
@@ -103,7 +103,7 @@ test "he never takes back a pump that could have been kept" {
   for _ in 0..30 {
     rng.shuffle(edit pumps)
     attempt = job.replay(pumps[..pumps.size - 1])
-    if advise(job, attempt.moves) is some(:take_back(count)) {
+    if advise(job, attempt.moves) is some(:rewind(count)) {
       for fewer in 0..count {
         earlier = attempt.earlier(fewer)
         expect not can_finish(earlier.house, job.par() - earlier.moves.size, finish)
@@ -130,7 +130,7 @@ fn expect_exact_advice(job: Job, attempt: Attempt, edit known: Map<(House, Int),
 
   match advise(job, attempt.moves) else panic("the house isn't level") {
     :make(move) => expect winners.has(move)
-    :take_back(_) => expect winners.is_empty()
+    :rewind(_) => expect winners.is_empty()
   }
 
   known[key] = not winners.is_empty()
@@ -169,7 +169,7 @@ test "where there's a cart, he never takes back a move that could have been kept
   var rng = random.new(1)
   for _ in 0..30 {
     attempt = astray(job, edit rng)
-    if advise(job, attempt.moves) is some(:take_back(count)) {
+    if advise(job, attempt.moves) is some(:rewind(count)) {
       earlier = attempt.earlier(count - 1)
       expect not can_level(earlier.house, job.par() - earlier.moves.size, _ => true)
     }

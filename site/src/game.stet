@@ -1,7 +1,7 @@
 // The job in hand, and all that the player can do to it.
 import router
 import storage
-import extra/undo
+import extra/undo { History }
 import ./foreman { Advice, advise }
 import ./house { House }
 import ./job { Attempt, Job }
@@ -13,7 +13,7 @@ import ./settle { Beat, Event }
 import ./sound
 import ./street
 import ./tool { Target, Tool, tool_for }
-import ./wording { take_back_forecast, why_crib_stays, why_not }
+import ./wording { crib_back_forecast, why_crib_stays, why_not }
 
 // Only `:unsent` outlasts a browser that's killed. Earlier versions save in `:local`. Their moves
 // stand in until the first save, and their stars always count.
@@ -48,7 +48,7 @@ task save_missing_stars {
 data Step { attempt: Attempt, crib_taken_back: Jack? = none }
 
 var step = Step { attempt: Attempt(street.jobs[0]) }
-var history = undo.History<Step>.new()
+var history = History<Step>.new()
 
 pub live attempt = @step.attempt
 pub live crib_taken_back = @step.crib_taken_back
@@ -102,7 +102,7 @@ pub fn preview_at(target: Target) -> Text? {
   if @attempt.house.is_level() { return none }
   if why_not_at(target) is some(reason) { return reason }
   if @playing is not none { return none }
-  if crib_at(target) is some(jack) { return take_back_forecast(@attempt.house, jack) }
+  if crib_at(target) is some(jack) { return crib_back_forecast(@attempt.house, jack) }
   Outcome.of(@attempt.house, move_at(target)).map(outcome => outcome.forecast())
 }
 
@@ -247,7 +247,7 @@ fn jump() {
   note_change()
 }
 
-pub fn take_back() {
+pub fn undo() {
   if @history.undo(edit @step) { jump() }
 }
 
@@ -255,8 +255,9 @@ pub fn redo() {
   if @history.redo(edit @step) { jump() }
 }
 
-// This is one step like any other, so Undo reverses it.
-pub fn take_back_several(count: Size) {
+// Goes back several moves, for Restart or the foreman's offer. This is one step like any other, so
+// Undo reverses it.
+pub fn rewind(count: Size) {
   earlier = @attempt.earlier(count)
   if count > 0 {
     @history.change(edit @step, it => it = Step { attempt: earlier })
@@ -276,7 +277,7 @@ fn take_crib_back(jack: Jack) {
   jump()
 }
 
-pub fn start_over() { take_back_several(@attempt.moves.size) }
+pub fn start_over() { rewind(@attempt.moves.size) }
 
 // He hands over the tool, so that a click on the jack that he points to does what he says.
 pub fn ask_foreman() {

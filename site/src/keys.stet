@@ -22,7 +22,7 @@ const with_cart: List<Command<Action>> = [
 
 pub fn perform(chosen: Action) {
   match chosen {
-    :undo => game.take_back()
+    :undo => game.undo()
     :redo => game.redo()
     :restart => game.start_over()
     :hint => game.ask_foreman()

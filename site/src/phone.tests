@@ -22,7 +22,7 @@ fn tap_each(tab: BrowserTab, labels: Str) {
 // The page hasn't scrolled, and the plan, the buttons and the report all fit, one above another.
 fn expect_all_in_view(tab: BrowserTab) {
   var bottom = 0.0
-  for part in [".masthead", ".blueprint", ".tools", "#report"] {
+  for part in [".masthead", ".blueprint", ".controls", "#report"] {
     box = tab.bounding_box(css(part))
     expect box.y >= bottom
     bottom = box.y + box.height

@@ -44,23 +44,23 @@ pub fn why_not(house: House, move: Move) -> Text? {
   }
 }
 
-pub fn take_back_order(house: House, jack: Jack) -> Text {
+pub fn crib_back_order(house: House, jack: Jack) -> Text {
   "take back {house.plan.name_of(jack)}'s crib"
 }
 
-pub fn take_back_forecast(house: House, jack: Jack) -> Text {
-  "If {take_back_deed(house, jack)}, {take_back_effect(house, jack)}."
+pub fn crib_back_forecast(house: House, jack: Jack) -> Text {
+  "If {crib_back_deed(house, jack)}, {crib_back_effect(house, jack)}."
 }
 
-pub fn take_back_report(house: House, jack: Jack) -> Text {
-  "{take_back_deed(house, jack)}, so {take_back_effect(house, jack)}."
+pub fn crib_back_report(house: House, jack: Jack) -> Text {
+  "{crib_back_deed(house, jack)}, so {crib_back_effect(house, jack)}."
 }
 
-fn take_back_deed(house: House, jack: Jack) -> Text {
+fn crib_back_deed(house: House, jack: Jack) -> Text {
   "{house.plan.name_of(jack)}'s crib is taken back to the cart"
 }
 
-fn take_back_effect(house: House, jack: Jack) -> Text {
+fn crib_back_effect(house: House, jack: Jack) -> Text {
   "laying it no longer counts and {house.plan.name_of(jack)} bears {house.plan.strengths[jack]} tonnes"
 }
 
