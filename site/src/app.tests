@@ -2,7 +2,7 @@ import random
 import test_tabs { css, open_blank_tab, open_tab, role, wait }
 import ./player {
   description, heights, move_count, open_muted, open_touch_screen, pump, stars_shown, tally,
-  tilt_cottage_solution,
+  text_of, tilt_cottage_solution,
 }
 
 with test_tabs
@@ -70,7 +70,7 @@ test "pointing at a jack forecasts its pump, and the report afterward agrees" {
   expect tab.texts(css("#report"))
     == ["C1 goes up a notch, the bookcase rolls to C2 and a door swings free."]
   tab.hover(css("h1"))
-  expect tab.count(css("#forecast, .change")) == 0
+  expect tab.count(css("#forecast, #refusal, .change")) == 0
 }
 
 test "a pump that would crack a wall marks that wall first" {
@@ -90,7 +90,7 @@ test "a wall that has cracked isn't marked as about to" {
 test "there's no forecast, and no result, until a pump has played out" {
   tab = open_muted("/")
   tab.click("Pump C1")
-  expect tab.count(css("#forecast, .change")) == 0
+  expect tab.count(css("#forecast, #refusal, .change")) == 0
   wait(2s)
   expect tab.count(css("#forecast")) == 1
 
@@ -114,14 +114,14 @@ test "a jack at the top of its travel says so, and costs no pump" {
   pump(tab, "A1 A1 A1")
   tab.click(css("#footing-0"))
   expect heights(tab) == "7 3 2 4 3 2" and tally(tab) == "3 6 2 1/3"
-  expect tab.texts(css("#forecast")) == ["A1 won't go any higher."]
+  expect text_of(tab, "#refusal") == "A1 won't go any higher." and tab.count(css("#forecast")) == 0
 }
 
 test "a level house with no cart says nothing to a click, unless the jack is at the top" {
   tab = open_muted("/")
   pump(tab, tilt_cottage_solution)
   tab.click(css("#footing-0"))
-  expect tab.count(css("#forecast, [role=alert]")) == 0 and move_count(tab) == "6"
+  expect tab.count(css("#forecast, #refusal")) == 0 and move_count(tab) == "6"
   expect description(tab, "Pump A1") == "Height 4, carrying 6 tonnes on soil that bears 15"
 
   tab.click("Play again")
@@ -189,7 +189,7 @@ test "a tap pumps a jack, and leaves no forecast behind" {
   tab.visit("/")
   tab.tap("Pump C1")
   wait(2s)
-  expect heights(tab) == "4 3 3 4 3 2" and tab.count(css("#forecast, .change")) == 0
+  expect heights(tab) == "4 3 3 4 3 2" and tab.count(css("#forecast, #refusal, .change")) == 0
 }
 
 test "a tap that's refused says why, and leaves no forecast behind after a Restart" {
@@ -197,9 +197,9 @@ test "a tap that's refused says why, and leaves no forecast behind after a Resta
   tab = open_touch_screen("/")
   for _ in 0..4 { tab.tap(css("#footing-0")) }
   wait(2s)
-  expect tab.texts(css("#forecast")) == ["A1 won't go any higher."]
+  expect text_of(tab, "#refusal") == "A1 won't go any higher." and tab.count(css("#forecast")) == 0
   tab.tap("Restart")
-  expect tab.texts(css("#forecast, .change")) == []
+  expect tab.texts(css("#forecast, #refusal, .change")) == []
 }
 
 test "a finger never hovers, so no taps leave a jack aimed at" {

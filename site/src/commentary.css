@@ -2,14 +2,14 @@
 
 p { margin: 0; padding-left: 0.7rem; border-left: 3px solid var(--border); }
 .harm { border-color: var(--destructive); color: var(--destructive); }
-#forecast { font-style: italic; }
+#forecast, #refusal { font-style: italic; }
 
 @media (max-width: 860px) {
   p { font-size: 0.8rem; line-height: 1.2; }
 }
 
 /* On a small screen, its place may be below the fold. */
-.refusal {
+#refusal {
   position: sticky;
   bottom: 0.5rem;
   padding: 0.45rem 0.6rem;

@@ -27,7 +27,7 @@ pub view Commentary() {
 }
 
 pub view Refusal() {
-  if game.refusal is some(reason) { <p id="forecast" class="refusal" role="alert">{reason}</p> }
+  if game.refusal is some(reason) { <p id="refusal" role="alert">{reason}</p> }
 }
 
 view Hint(advice: Advice) {

@@ -116,7 +116,7 @@ test "furniture in the cutaway can be chocked and freed, and its chock is drawn 
 test "furniture does nothing where there's no cart" {
   tab = open_muted("/")
   tab.click(css(".bookcase"))
-  expect tab.count(css("#forecast, .aimed")) == 0
+  expect tab.count(css("#forecast, #refusal, .aimed")) == 0
 }
 
 test "a crib is drawn under its footing, and named" {

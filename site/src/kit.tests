@@ -121,14 +121,17 @@ test "a reason is shown once, and is an alert only from the click until another 
   click_each(tab, "Chock the piano")
   tab.hover("Chock the bookcase")
   expect tab.count(css("p", text: reason)) == 1 and tab.count(role(:alert)) == 0
+  expect text_of(tab, "#forecast") == reason
   expect description(tab, "Chock the bookcase") == "The bookcase, 2 tonnes on B2. {reason}"
 
   tab.click(css(".bookcase"))
   expect tab.count(css("p", text: reason)) == 1 and tab.texts(role(:alert)) == [reason]
+  expect text_of(tab, "#refusal") == reason
   expect move_count(tab) == "1" and text_of(tab, "#report") == "The piano is chocked on B2."
 
   tab.press("l")
   expect tab.count(css("p", text: reason)) == 1 and tab.count(role(:alert)) == 0
+  expect text_of(tab, "#forecast") == reason
 }
 
 test "a move that's refused leaves Redo alone" {
@@ -211,7 +214,7 @@ test "every move can be made by touch on a phone, and leaves no forecast behind"
   for label in taps.split_text(", ") {
     tab.tap(label)
     wait(2s)
-    expect tab.count(css("#forecast, .aimed, .change")) == 0
+    expect tab.count(css("#forecast, #refusal, .aimed, .change")) == 0
   }
 
   expect heights(tab) == "4 4 4 5 4 2 3 3 3" and tally(tab).starts_with("5 10 ")

@@ -98,7 +98,8 @@ test "a tap takes a crib back, on the plan or under the house, and leaves no for
     expect tab.texts(role(:status)) == [
       "A3's crib is taken back to the cart, so laying it no longer counts and A3 bears 6 tonnes.",
     ]
-    expect tally(tab).starts_with("0 10 ") and tab.count(css("#forecast, .aimed, .crib")) == 0
+    expect tally(tab).starts_with("0 10 ")
+      and tab.count(css("#forecast, #refusal, .aimed, .crib")) == 0
     expect_all_in_view(tab)
   }
 }

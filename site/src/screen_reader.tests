@@ -41,7 +41,7 @@ test "a player who keeps pumping one jack is warned of the crack, after the repo
 fn shown_for(tab: BrowserTab, target: Str) -> Text {
   tab.focus("Houses")
   tab.focus(target)
-  text_of(tab, "#forecast")
+  text_of(tab, "#forecast, #refusal")
 }
 
 test "whatever has changed since the focus came, it's given just what the page would show for it" {
