@@ -1,13 +1,11 @@
 // The house from above, with every number that the rules go by, and a button for each move.
 // Positions are counted in bays from the back left jack, and blueprint.css turns them into lengths.
 import icons { Icon }
+import ./click { Request, Target }
 import ./game
 import ./house { House }
 import ./kit { tool_icon }
-import ./move { can_make }
 import ./plan { Furniture, Jack, Plan }
-import ./tool { Target }
-import ./wording { capitalized, crib_back_order, order }
 
 pub view Blueprint(house: House) {
   plan = house.plan
@@ -55,18 +53,14 @@ view MoveButton(house: House, target: Target, description: Str, children: view()
     game.stop_aiming(target)
   }
 
-  preview = game.preview_at(target)
-  move = game.move_at(target)
-  (label, is_possible) = match game.crib_at(target) {
-    some(jack) => (crib_back_order(house, jack), game.can_take_crib_back(jack))
-    none => (order(house, move), not house.is_level() and can_make(house, move))
-  }
+  request = game.request_at(target)
+  preview = game.preview_at(target)?.words
 
   <button
     ...
-    aria-label={capitalized(label)}
+    aria-label={request.label(house)}
     aria-description={if preview is some(words) { "{description}. {words}" } else { description }}
-    aria-disabled={not is_possible}
+    aria-disabled={not game.looks_possible(request)}
     class.advised={game.is_advised(target)}
     class.aimed={game.aimed == target}
     on.click={
@@ -115,8 +109,7 @@ view JackButton(house: House, jack: Jack, load: Int) {
     <span class="height">{height}</span>
     <span class="load">"{load}/{strength}"</span>
     if plan.has_cart() {
-      icon = if game.crib_at(:jack(jack)) is none { tool_icon(game.tool) } else { icons.undo_2 }
-      <span class="tool"><Icon name={icon}/></span>
+      <span class="tool"><Icon name={request_icon(game.request_at(:jack(jack)))}/></span>
     }
     if game.forecast is some(forecast) {
       change = forecast.after().loads()[jack] - load
@@ -129,6 +122,13 @@ view JackButton(house: House, jack: Jack, load: Int) {
       }
     }
   </MoveButton>
+}
+
+fn request_icon(request: Request) -> icons.Drawing {
+  match request {
+    :make(_) => tool_icon(game.tool)
+    :take_crib_back(_) => icons.undo_2
+  }
 }
 
 fn focus_beside(plan: Plan, jack: Jack, right: Int, forward: Int) {

@@ -18,9 +18,9 @@ pub view Commentary() {
       }
     </div>
     if game.refusal is not none { return }
-    if game.aimed is some(target) and game.preview_at(target) is some(preview) {
+    if game.preview is some(preview) {
       <p id="forecast" class.harm={game.forecast is some(forecast) and forecast.does_harm()}>
-        {preview}
+        {preview.words}
       </p>
     }
   </div>

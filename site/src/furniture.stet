@@ -1,9 +1,9 @@
 // The furniture in the cutaway. Each piece is drawn with its castors at the origin. Where
 // there's a cart it can be clicked, as it can on the plan.
+import ./click { Target }
 import ./game
 import ./house { House }
 import ./pose { Point, Pose, matrix }
-import ./tool { Target }
 
 pub view PieceOnFloor(house: House, pose: Pose, index: Size) {
   kind = pose.plan.pieces[index].kind

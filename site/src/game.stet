@@ -2,6 +2,7 @@
 import router
 import storage
 import extra/undo { History }
+import ./click { Answer, Preview, Request, Target }
 import ./foreman { Advice, advise }
 import ./house { House }
 import ./job { Attempt, Job }
@@ -12,8 +13,7 @@ import ./progress { Progress }
 import ./settle { Beat, Event }
 import ./sound
 import ./street
-import ./tool { Target, Tool, tool_for }
-import ./wording { crib_back_forecast, why_crib_stays, why_not }
+import ./tool { Tool, tool_for }
 
 // Only `:unsent` outlasts a browser that's killed. Earlier versions save in `:local`. Their moves
 // stand in until the first save, and their stars always count.
@@ -65,7 +65,7 @@ pub var tool = Tool.pump
 // What the pointer or the keyboard's focus is on.
 pub var aimed: Target? = none
 
-// Where a move was just refused. A finger never hovers, so this is how the page knows to say why.
+// Where a click was just refused. A finger never hovers, so this is how the page knows to say why.
 var refused: Target? = none
 
 // The foreman's advice, which is dropped as soon as the house changes.
@@ -78,46 +78,40 @@ pub live can_redo = @history.can_redo()
 pub live is_level = @playing is none and @attempt.house.is_level()
 pub live latest = @job.last_outcome(@attempt.moves)
 
-// There's no forecast while a move is playing out, since it wouldn't fit the numbers on the plan.
-pub live forecast: Outcome? = if @playing is none and not @is_level and @aimed is some(target) {
-  Outcome.of(@attempt.house, move_at(target))
-} else {
-  none
+// For each footing, what taking its crib back would leave. That takes a replay, so it's kept here.
+live without_crib = List.filled_by(@attempt.house.heights.size, jack => @attempt.without_crib(jack))
+
+pub fn request_at(target: Target) -> Request { Request.at(target, @tool, @attempt.house) }
+
+fn answer_to(request: Request, house: House) -> Answer {
+  request.answer(house, jack => @without_crib[jack] is not none)
 }
 
-// For each footing, what taking its crib back would leave.
-live without_crib = List.filled_by(@attempt.house.heights.size, jack => @attempt.without_crib(jack))
+// This goes by the house as it's shown, so that a button agrees with its numbers during a move.
+pub fn looks_possible(request: Request) -> Bool { answer_to(request, @shown) is :granted }
+
+// What a click here would do, or why it would be refused. There's no forecast while a move is
+// playing out, since it wouldn't fit the numbers on the plan.
+pub fn preview_at(target: Target) -> Preview? {
+  if @attempt.house.is_level() { return none }
+  request = request_at(target)
+  if answer_to(request, @attempt.house) is :refused(reason) { return Preview { words: reason } }
+  if @playing is none { request.preview(@attempt.house) } else { none }
+}
+
+pub live preview: Preview? = if @aimed is some(target) { preview_at(target) } else { none }
+pub live forecast: Outcome? = @preview?.outcome
 
 // Why what was just tried couldn't be done.
 pub live refusal: Text? = match @refused {
-  none => none
-  some(target) if crib_at(target) is not none => why_not_at(target)
-  some(_) if @attempt.house.is_level() and @job.start.plan.has_cart() =>
-    "The house is level, so it takes no more moves."
-  some(target) => why_not_at(target)
+  some(target) if answer_to(request_at(target), @attempt.house) is :refused(reason) => reason
+  else => none
 }
-
-// What a click here would do, or why it would be refused.
-pub fn preview_at(target: Target) -> Text? {
-  if @attempt.house.is_level() { return none }
-  if why_not_at(target) is some(reason) { return reason }
-  if @playing is not none { return none }
-  if crib_at(target) is some(jack) { return crib_back_forecast(@attempt.house, jack) }
-  Outcome.of(@attempt.house, move_at(target)).map(outcome => outcome.forecast())
-}
-
-pub fn move_at(target: Target) -> Move { @tool.move_at(@attempt.house, target) }
-pub fn crib_at(target: Target) -> Jack? { @tool.crib_at(@attempt.house, target) }
-
-fn why_not_at(target: Target) -> Text? {
-  jack = crib_at(target) else return why_not(@attempt.house, move_at(target))
-  if can_take_crib_back(jack) { none } else { why_crib_stays(@attempt.house, jack) }
-}
-
-pub fn can_take_crib_back(jack: Jack) -> Bool { @without_crib[jack] is not none }
 
 // Whether a click here would do as the foreman says.
-pub fn is_advised(target: Target) -> Bool { @advice == :make(move_at(target)) }
+pub fn is_advised(target: Target) -> Bool {
+  @advice is some(:make(move)) and request_at(target) == :make(move)
+}
 
 live house_in_address = router.query("house") else ""
 
@@ -192,17 +186,20 @@ pub fn stop_aiming(target: Target) {
 }
 
 pub fn work_on(target: Target) {
-  if crib_at(target) is some(jack) {
-    take_crib_back(jack)
-    return
-  }
-
-  beats = make_and_record(move_at(target))
-  if beats.is_empty() {
+  request = request_at(target)
+  if answer_to(request, @attempt.house) is not :granted {
     @refused = target
     return
   }
 
+  match request {
+    :make(move) => make(move)
+    :take_crib_back(jack) => take_crib_back(jack)
+  }
+}
+
+fn make(move: Move) {
+  beats = make_and_record(move)
   note_change()
   play(beats)
 }
@@ -268,11 +265,7 @@ pub fn rewind(count: Size) {
 
 // So is this.
 fn take_crib_back(jack: Jack) {
-  after = @without_crib[jack] else {
-    @refused = :jack(jack)
-    return
-  }
-
+  after = @without_crib[jack] else panic("this crib has to stay in")
   @history.change(edit @step, it => it = Step { attempt: after, crib_taken_back: jack })
   jump()
 }

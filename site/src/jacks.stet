@@ -1,10 +1,10 @@
 // The jacks in the cutaway, each on its patch of soil. They can be clicked, but the keyboard and
 // screen readers use the buttons on the plan.
+import ./click { Target }
 import ./game
 import ./house { House }
 import ./plan { Jack }
 import ./pose { Pose, jack_height, notch }
-import ./tool { Target }
 
 // A footing can go on sinking, but its jack's name has to stay in sight.
 const deepest_drawn = 15.0

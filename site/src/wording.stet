@@ -1,6 +1,6 @@
 // The words for each move, and for taking a crib back.
 import ./house { House }
-import ./move { Move, can_make }
+import ./move { Move }
 import ./plan { Jack }
 
 // What to tell the crew, as in "let A1 down".
@@ -27,23 +27,6 @@ pub fn deed(house: House, move: Move) -> Text {
   }
 }
 
-// Why the house can't take this move, if it can't.
-pub fn why_not(house: House, move: Move) -> Text? {
-  claim (result is none) == can_make(house, move)
-
-  if can_make(house, move) { return none }
-  name = capitalized(subject(house, move))
-  match move {
-    :pump(_) => "{name} won't go any higher."
-    :let_down(_) => "{name} won't go any lower."
-    :crib(jack) if house.cribs.placed[jack] => "{name} already has a crib."
-    :crib(_) => "There's no crib on the cart."
-    :chock(piece) if house.chocks.placed[piece] => "{name} is already chocked."
-    :chock(_) => "There's no chock on the cart."
-    :unchock(_) => "{name} isn't chocked."
-  }
-}
-
 pub fn crib_back_order(house: House, jack: Jack) -> Text {
   "take back {house.plan.name_of(jack)}'s crib"
 }
@@ -64,13 +47,8 @@ fn crib_back_effect(house: House, jack: Jack) -> Text {
   "laying it no longer counts and {house.plan.name_of(jack)} bears {house.plan.strengths[jack]} tonnes"
 }
 
-// The reason to give for a crib that can't be taken back.
-pub fn why_crib_stays(house: House, jack: Jack) -> Text {
-  if house.is_level() { return "The house is level, so its cribs stay in." }
-  "{house.plan.name_of(jack)} would have sunk without its crib, so the crib stays in."
-}
-
-fn subject(house: House, move: Move) -> Text {
+// What a move is made on, as in "A1" or "the piano".
+pub fn subject(house: House, move: Move) -> Text {
   match move {
     :pump(jack) | :let_down(jack) | :crib(jack) => house.plan.name_of(jack)
     :chock(piece) | :unchock(piece) => "the {house.plan.pieces[piece].kind.label}"
