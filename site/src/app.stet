@@ -6,11 +6,12 @@ import ./blueprint { Blueprint }
 import ./commentary { Commentary, Refusal }
 import ./game
 import ./help { Help }
+import ./house_choice  // Nothing calls it. Its task opens the house.
 import ./houses { HousePicker }
 import ./keys
 import ./kit { Kit }
+import ./saves
 import ./scene { Scene }
-import ./sound
 import ./verdict { Verdict }
 
 // The built site works from any folder.
@@ -30,10 +31,10 @@ view Page() {
       <h1>"Straighten the " <span class="leaning">"Leaning"</span> " House"</h1>
       <button
         class="ghost icon"
-        aria-label={if sound.is_muted { "Turn sound on" } else { "Turn sound off" }}
-        on.click={sound.toggle()}
+        aria-label={if saves.is_muted { "Turn sound on" } else { "Turn sound off" }}
+        on.click={saves.toggle_sound()}
       >
-        <Icon name={if sound.is_muted { icons.volume_x } else { icons.volume_2 }}/>
+        <Icon name={if saves.is_muted { icons.volume_x } else { icons.volume_2 }}/>
       </button>
       <button class="ghost" aria-label="How to play" on.click={@open_dialog = :help}>
         <Icon name={icons.circle_help}/><span class="wide-only">"How to play"</span>

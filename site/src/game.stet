@@ -1,6 +1,4 @@
 // The job in hand, and all that the player can do to it.
-import router
-import storage
 import extra/undo { History }
 import ./click { Answer, Preview, Request, Target }
 import ./foreman { Advice, advise }
@@ -9,40 +7,11 @@ import ./job { Attempt, Job }
 import ./move { Move }
 import ./outcome { Outcome }
 import ./plan { Jack }
-import ./progress { Progress }
+import ./saves
 import ./settle { Beat, Event }
 import ./sound
 import ./street
 import ./tool { Tool, tool_for }
-
-// Only `:unsent` outlasts a browser that's killed. Earlier versions save in `:local`. Their moves
-// stand in until the first save, and their stars always count.
-live saved_earlier = storage.slot("progress", Progress {}, on.outside_change: catch_up())
-
-live saved =
-  storage.slot("progress", @saved_earlier.value, area: :unsent, on.outside_change: take_in_saves())
-
-// After a kill, what was saved comes back a moment late, and replaces whatever was saved meanwhile.
-var played_here = Progress {}
-
-pub live progress = @saved.value.with_stars_of(@saved_earlier.value).with_stars_of(@played_here)
-
-// No house has fewer stars than either version has saved for it.
-tested claim [@saved.value, @saved_earlier.value].all(
-  kept => kept.stars.all((id, earned) => @progress.stars_for(id) >= earned)
-)
-
-// Once this version has saved, every star that it shows is where a killed browser can't lose it.
-tested claim @saved.found is none or @saved.value.stars == @progress.stars
-
-// This is never the first save, which would stop the page from following an earlier version's
-// moves.
-task save_missing_stars {
-  run while @saved.found is not none and @saved.value.stars != @progress.stars
-
-  best = @progress
-  @saved.change(it => it = it.with_stars_of(best))
-}
 
 // What Undo and Redo go between. Taking a crib back leaves no move to report, so it's noted here.
 data Step { attempt: Attempt, crib_taken_back: Jack? = none }
@@ -53,9 +22,6 @@ var history = History<Step>.new()
 pub live attempt = @step.attempt
 pub live crib_taken_back = @step.crib_taken_back
 pub live job = @attempt.job
-
-// Page tests check this after every event, so it covers controls that are added later.
-tested claim @progress.has_saved(@attempt)
 
 // A move counts at once, but what it sets off is shown a beat at a time. This is the current beat.
 var playing: House? = none
@@ -113,61 +79,22 @@ pub fn is_advised(target: Target) -> Bool {
   @advice is some(:make(move)) and request_at(target) == :make(move)
 }
 
-live house_in_address = router.query("house") else ""
-
-// A reload, Back and a link that's sent to a friend all go by the address alone.
-tested claim @house_in_address == @job.id
-
-// The house that the page chose for an address that named none, until it's played or left.
-var provisional_id: Text? = none
-
-task follow_address {
-  restart on @house_in_address
-
-  named = street.job_named(@house_in_address)
-  chosen = named else first_unsolved()
-  @provisional_id = if named is none or @provisional_id == chosen.id { chosen.id } else { none }
-  @tool = :pump
-  open(chosen)
-  if chosen.id != @house_in_address { router.replace("?house={chosen.id}") }
-}
-
-fn first_unsolved() -> Job {
-  street.jobs.first_where(it => @progress.stars_for(it.id) == 0) else street.jobs[0]
-}
-
 // Takes a job up where it was left, with its moves there to undo.
-fn open(chosen: Job) {
+pub fn open(chosen: Job) {
   stop_playing()
   @step = Step { attempt: Attempt(chosen) }
   @aimed = none
   @refused = none
   @advice = none
   @history.clear()
-  for move in @progress.moves_for(chosen.id) { _ = make_and_record(move) }
-}
-
-// The first saves to arrive may be those that a kill held back, so the page chooses its house
-// again. Any after that are from another tab.
-fn take_in_saves() {
-  catch_up()
-  first = first_unsolved().id
-  if @provisional_id.take() is some(id) and id != first { router.replace("?house={first}") }
-}
-
-// If another tab has played this house, the next move here would otherwise save over its work.
-fn catch_up() {
-  if not @progress.has_saved(@attempt) { open(@job) }
+  for move in saves.progress.moves_for(chosen.id) { _ = make_and_record(move) }
 }
 
 // Everything that changes the attempt ends here.
 fn note_change() {
   @refused = none
   @advice = none
-  @provisional_id = none
-  so_far = @attempt
-  @played_here.record(so_far)
-  @saved.change(it => it.record(so_far))
+  saves.record(@attempt)
 }
 
 pub fn pick_up(chosen: Tool) {

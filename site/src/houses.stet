@@ -5,6 +5,7 @@ import widgets/dialog
 import ./game
 import ./job { Job }
 import ./quarry
+import ./saves
 import ./stars { StarRow }
 import ./street
 
@@ -24,7 +25,7 @@ pub view HousePicker(on.close) {
     <div class="more">
       <a class="button" href="?house={@today}" on.click={on.close()}>
         <Icon name={icons.calendar}/>"House of the day"
-        <StarRow stars={game.progress.stars_for("{@today}")}/>
+        <StarRow stars={saves.progress.stars_for("{@today}")}/>
       </a>
       <a class="button" href="?house=plot-{@number}" on.click={on.close()}>
         <Icon name={icons.dices}/>"A house at random"
@@ -44,7 +45,7 @@ pub view HousePicker(on.close) {
 }
 
 fn earned_in(jobs: [Job]) -> Text {
-  "{jobs.sum(job => Int(game.progress.stars_for(job.id)))} of {3 * jobs.size} stars"
+  "{jobs.sum(job => Int(saves.progress.stars_for(job.id)))} of {3 * jobs.size} stars"
 }
 
 view Lane(name: Str, jobs: [Job], on.choose) {
@@ -57,7 +58,7 @@ view Lane(name: Str, jobs: [Job], on.choose) {
 
 // A house on the lane leans until it's been straightened.
 view Lot(job: Job, number: Int, on.choose) {
-  stars = game.progress.stars_for(job.id)
+  stars = saves.progress.stars_for(job.id)
   tilt = if stars > 0 { 0 } else if number % 2 == 0 { -5 - number / 3 } else { 5 + number / 3 }
   bays = job.start.plan.columns - 1
   (half, height) = (10 + 8 * bays, 14 + 9 * job.start.plan.rows())

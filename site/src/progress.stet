@@ -1,4 +1,5 @@
-// What the browser remembers from one visit to the next.
+// What the browser remembers from one visit to the next. saves.stet says where, and in which
+// versions.
 import json { Json }
 import ./job { Attempt, Stars }
 import ./move { Move, as_pumps }
@@ -9,8 +10,8 @@ pub data Progress {
   stars: Map<Text, Stars> = Map(),
   // The pumps so far in each house that isn't level yet, and has had no other move.
   unfinished: Map<Text, List<Jack>> = Map(),
-  // The moves so far in the rest. They're kept apart because an earlier version, in a tab that was
-  // left open, would find all of its progress unreadable if they were among the pumps.
+  // The moves so far in the rest. They're kept apart because version 2, in a tab that was left
+  // open, would find all of its progress unreadable if they were among the pumps.
   mixed: Map<Text, List<Move>> = Map(),
 }
 

@@ -1,24 +1,10 @@
 // The noises of the building site, each made from a few sliding tones.
 import browser
-import storage
+import ./saves
 import ./settle { Event }
-
-// Only `:unsent` outlasts a browser that's killed. Earlier versions saved in `:local`.
-live muted_earlier = storage.slot("muted", false)
-live muted = storage.slot("muted", @muted_earlier.value, area: :unsent)
-pub live is_muted = @muted.value
-
-// A kill could still undo what an earlier version has only just saved.
-task save_earlier_choice {
-  run while @muted_earlier.value and @muted.found is none
-
-  @muted.set(true)
-}
 
 // A browser allows sound only after a click or a key press, so this is made for the first noise.
 var audio: AudioContext? = none
-
-pub fn toggle() { @muted.set(not @is_muted) }
 
 pub fn play(event: Event) {
   match event {
@@ -64,7 +50,7 @@ fn tone(
   delay: F64 = 0.0,
   volume: F64 = 0.12,
 ) {
-  if @is_muted { return }
+  if saves.is_muted { return }
   if @audio is none and window.supports("AudioContext") { @audio = AudioContext() }
   context = @audio else return
   start = context.current_time + delay
