@@ -36,7 +36,7 @@ await expectOffer("Turn sound off")
 assert.ok(await tonesFromPumping(1) > 0)
 await kill()
 
-// This is how earlier versions turned it off.
+// This is how versions 1 to 3 turned it off.
 useNewProfile()
 await goToCottage(open)
 await run(`localStorage.muted = "true"; location.reload()`)

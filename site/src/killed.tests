@@ -71,7 +71,7 @@ test "a player who has made a move, or picked a house, is left where they are" {
 }
 
 // A killed browser can lose `:local`, and afterward puts `:unsent` back a moment late.
-test "stars that the page has shown aren't lost with what an early version saved" {
+test "stars that the page has shown aren't lost with what version 1 saved" {
   tab = open_muted("/?house=bog-end")
   pump(tab, "C1")
   is_heard = each(true, false)
@@ -92,7 +92,7 @@ test "nor are those that are won just before the saves from a killed browser com
   expect stars_on_lane(tab) == "5 of 36 stars"
 }
 
-test "an earlier version's choice of silence doesn't undo a later one that a kill held back" {
+test "silence chosen in versions 1 to 3 doesn't undo a later choice that a kill held back" {
   tab = open_blank_tab()
   tab.store(:local, "muted", "true")
   tab.visit("/")

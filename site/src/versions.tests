@@ -1,4 +1,5 @@
-// What earlier versions have saved, or go on saving from a tab that was left open.
+// What earlier versions have saved, or go on saving from a tab that was left open. saves.stet
+// numbers them.
 import json
 import random
 import test_tabs { BrowserTab, open_blank_tab }
@@ -12,11 +13,12 @@ import ./street
 
 with test_tabs
 
-const from_earlier_version = `{"stars":{"tilt-cottage":3},"unfinished":{"bog-end":[2,5]}}`
+// Versions 1 and 2 both save progress in this form.
+const old_progress = `{"stars":{"tilt-cottage":3},"unfinished":{"bog-end":[2,5]}}`
 
-test "what an earlier version saved is carried on, and doesn't come back once it's undone" {
+test "what version 1 saved is carried on, and doesn't come back once it's undone" {
   tab = open_blank_tab()
-  tab.store(:local, "progress", from_earlier_version)
+  tab.store(:local, "progress", old_progress)
   tab.visit("/")
   expect tab.address() == "/?house=plasterers-pride"
   tab.click("Turn sound off")
@@ -29,14 +31,14 @@ test "what an earlier version saved is carried on, and doesn't come back once it
   expect tab.is_visible("Tilt Cottage, 3 stars")
 }
 
-test "until its first save, a tab follows one that's still running an earlier version" {
+test "until its first save, a tab follows one that's still running version 1" {
   tab = open_muted("/?house=bog-end")
-  tab.store(:local, "progress", from_earlier_version)
+  tab.store(:local, "progress", old_progress)
   pump(tab, "B1")
   expect count_after_reload(tab) == "3"
 }
 
-test "a star that's won in an early version's tab counts, though today's has saved since" {
+test "a star that's won in a tab of version 1 counts, though today's has saved since" {
   tab = open_blank_tab()
   tab.store(:local, "progress", `{"stars":{"tilt-cottage":3},"unfinished":{}}`)
   tab.visit("/?house=bog-end")
@@ -55,9 +57,9 @@ test "the front page passes over the houses that were won in either version" {
   expect tab.address() == "/?house=bog-end" and stars_on_lane(tab) == "6 of 36 stars"
 }
 
-test "two pumps on Bog End, saved before there were other moves, can still be undone" {
+test "two pumps on Bog End, saved by version 2, can still be undone" {
   tab = open_muted("/")
-  tab.store(:unsent, "progress", from_earlier_version)
+  tab.store(:unsent, "progress", old_progress)
   tab.visit("/?house=bog-end")
   expect heights(tab) == "4 3 3 3 2 3" and move_count(tab) == "2"
   click_each(tab, "Undo, Undo")
@@ -72,8 +74,8 @@ const wins: List<(Int, Int, Text)> = [
   (1, 3, plasterers_pride_solution),
 ]
 
-// As 68ec6e7 saves a win. It also leaves Bog End two pumps in.
-fn win_in_early_version(tab: BrowserTab, id: Str, stars: Int) {
+// As version 1 saves a win. It also leaves Bog End two pumps in.
+fn win_in_version_1(tab: BrowserTab, id: Str, stars: Int) {
   var saved = json.decode<Progress>(tab.stored(:local, "progress") else `{}`)
   saved.stars[id] = max(saved.stars_for(id), stars)
   tab.store(
@@ -103,7 +105,7 @@ test "whichever version saves when, a house has its best stars, and today's move
   for _ in 0..5 {
     (at, stars, pumps) = wins[rng.below(wins.size)]
     if rng.below(2) == 0 {
-      win_in_early_version(tab, street.jobs[at].id, stars)
+      win_in_version_1(tab, street.jobs[at].id, stars)
       if not has_saved_today { pumps_in_bog_end = 2 }
     } else {
       tab.visit("/?house={street.jobs[at].id}")
@@ -124,16 +126,16 @@ test "whichever version saves when, a house has its best stars, and today's move
   }
 }
 
-test "a tab that saves an early version's stars still follows a move that it had missed" {
+test "a tab that saves version 1's stars still follows a move that it had missed" {
   tab = open_muted("/?house=bog-end")
   pump(tab, "C1")
   tab.store(:unsent, "progress", `{"unfinished":{"bog-end":[2,5]}}`, is_heard: false)
-  win_in_early_version(tab, "tilt-cottage", 3)
+  win_in_version_1(tab, "tilt-cottage", 3)
   tab.store(:unsent, "progress", tab.stored(:unsent, "progress"))
   expect tally(tab).starts_with("2 ")
 }
 
-test "the sound stays as an earlier version left it, until it's changed in this one" {
+test "the sound stays as versions 1 to 3 left it, until it's changed in this one" {
   (was_muted, offered, other) =
     each(("true", "Turn sound on", "Turn sound off"), ("false", "Turn sound off", "Turn sound on"))
   tab = open_blank_tab()
