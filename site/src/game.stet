@@ -7,9 +7,9 @@ import ./job { Attempt, Job }
 import ./move { Move }
 import ./outcome { Outcome }
 import ./plan { Jack }
+import ./playback
 import ./saves
-import ./settle { Beat, Event }
-import ./sound
+import ./settle { Beat }
 import ./street
 import ./tool { Tool, tool_for }
 
@@ -23,9 +23,6 @@ pub live attempt = @step.attempt
 pub live crib_taken_back = @step.crib_taken_back
 pub live job = @attempt.job
 
-// A move counts at once, but what it sets off is shown a beat at a time. This is the current beat.
-var playing: House? = none
-
 pub var tool = Tool.pump
 
 // What the pointer or the keyboard's focus is on.
@@ -37,12 +34,27 @@ var refused: Target? = none
 // The foreman's advice, which is dropped as soon as the house changes.
 pub var advice: Advice? = none
 
-pub live shown = @playing else @attempt.house
+pub live shown = playback.playing else @attempt.house
 pub live depths = @job.depths(@attempt.moves, @shown)
 pub live can_undo = @history.can_undo()
 pub live can_redo = @history.can_redo()
-pub live is_level = @playing is none and @attempt.house.is_level()
+pub live is_level = playback.playing is none and @attempt.house.is_level()
 pub live latest = @job.last_outcome(@attempt.moves)
+
+pub fn pick_up(chosen: Tool) {
+  @tool = chosen
+  @refused = none
+}
+
+pub fn aim(target: Target) {
+  @aimed = target
+  @refused = none
+}
+
+pub fn stop_aiming(target: Target) {
+  if @aimed == target { @aimed = none }
+  if @refused == target { @refused = none }
+}
 
 // For each footing, what taking its crib back would leave. That takes a replay, so it's kept here.
 live without_crib = List.filled_by(@attempt.house.heights.size, jack => @attempt.without_crib(jack))
@@ -62,7 +74,7 @@ pub fn preview_at(target: Target) -> Preview? {
   if @attempt.house.is_level() { return none }
   request = request_at(target)
   if answer_to(request, @attempt.house) is :refused(reason) { return Preview { words: reason } }
-  if @playing is none { request.preview(@attempt.house) } else { none }
+  if playback.playing is none { request.preview(@attempt.house) } else { none }
 }
 
 pub live preview: Preview? = if @aimed is some(target) { preview_at(target) } else { none }
@@ -79,39 +91,6 @@ pub fn is_advised(target: Target) -> Bool {
   @advice is some(:make(move)) and request_at(target) == :make(move)
 }
 
-// Takes a job up where it was left, with its moves there to undo.
-pub fn open(chosen: Job) {
-  stop_playing()
-  @step = Step { attempt: Attempt(chosen) }
-  @aimed = none
-  @refused = none
-  @advice = none
-  @history.clear()
-  for move in saves.progress.moves_for(chosen.id) { _ = make_and_record(move) }
-}
-
-// Everything that changes the attempt ends here.
-fn note_change() {
-  @refused = none
-  @advice = none
-  saves.record(@attempt)
-}
-
-pub fn pick_up(chosen: Tool) {
-  @tool = chosen
-  @refused = none
-}
-
-pub fn aim(target: Target) {
-  @aimed = target
-  @refused = none
-}
-
-pub fn stop_aiming(target: Target) {
-  if @aimed == target { @aimed = none }
-  if @refused == target { @refused = none }
-}
-
 pub fn work_on(target: Target) {
   request = request_at(target)
   if answer_to(request, @attempt.house) is not :granted {
@@ -126,12 +105,12 @@ pub fn work_on(target: Target) {
 }
 
 fn make(move: Move) {
-  beats = make_and_record(move)
+  beats = make_undoably(move)
   note_change()
-  play(beats)
+  playback.play(beats)
 }
 
-fn make_and_record(move: Move) -> List<Beat> {
+fn make_undoably(move: Move) -> List<Beat> {
   before = @step
   beats = @step.attempt.make(move)
   if beats.is_empty() { return beats }
@@ -140,35 +119,11 @@ fn make_and_record(move: Move) -> List<Beat> {
   beats
 }
 
-action play(beats: List<Beat>) {
-  restart if running
-
-  for beat in beats {
-    @playing = beat.house
-    sound.play(beat.event)
-    await sleep(time_to_show(beat.event))
-  }
-
-  @playing = none
-  if @attempt.house.is_level() { sound.play_fanfare() }
-}
-
-table time_to_show(event: Event) -> Duration {
-  :move(_) => 260ms
-  :crack   => 300ms
-  :roll    => 480ms
-  :sink    => 420ms
-}
-
-fn stop_playing() {
-  play.stop()
-  @playing = none
-}
-
-// Goes straight to the attempt as it now is, with nothing to play out.
-fn jump() {
-  stop_playing()
-  note_change()
+// This is one step like any other, so Undo reverses it.
+fn take_crib_back(jack: Jack) {
+  after = @without_crib[jack] else panic("this crib has to stay in")
+  @history.change(edit @step, it => it = Step { attempt: after, crib_taken_back: jack })
+  jump()
 }
 
 pub fn undo() {
@@ -179,8 +134,7 @@ pub fn redo() {
   if @history.redo(edit @step) { jump() }
 }
 
-// Goes back several moves, for Restart or the foreman's offer. This is one step like any other, so
-// Undo reverses it.
+// Goes back several moves, for Restart or the foreman's offer. That's one step too.
 pub fn rewind(count: Size) {
   earlier = @attempt.earlier(count)
   if count > 0 {
@@ -190,17 +144,34 @@ pub fn rewind(count: Size) {
   jump()
 }
 
-// So is this.
-fn take_crib_back(jack: Jack) {
-  after = @without_crib[jack] else panic("this crib has to stay in")
-  @history.change(edit @step, it => it = Step { attempt: after, crib_taken_back: jack })
-  jump()
-}
-
 pub fn start_over() { rewind(@attempt.moves.size) }
 
 // He hands over the tool, so that a click on the jack that he points to does what he says.
 pub fn ask_foreman() {
   @advice = advise(@job, @attempt.moves)
   if @advice is some(:make(move)) and tool_for(move) is some(needed) { pick_up(needed) }
+}
+
+// Takes a job up where it was left, with its moves there to undo.
+pub fn open(chosen: Job) {
+  playback.stop()
+  @step = Step { attempt: Attempt(chosen) }
+  @aimed = none
+  @refused = none
+  @advice = none
+  @history.clear()
+  for move in saves.progress.moves_for(chosen.id) { _ = make_undoably(move) }
+}
+
+// Goes straight to the attempt as it now is, with nothing to play out.
+fn jump() {
+  playback.stop()
+  note_change()
+}
+
+// Everything that changes the attempt ends here.
+fn note_change() {
+  @refused = none
+  @advice = none
+  saves.record(@attempt)
 }
