@@ -1,20 +1,14 @@
-// Makes up a house from a seed. It picks an order of pumps first, and then makes the soil and the
-// plaster just strong enough for that order, so there's always a way to three stars.
+// Makes up a plot or a day from a seed, as rehearsal.stet explains. Don't change the order of the
+// random draws here: it decides the house at every such address that's been shared.
 import random { Rng }
 import ./house { Height, House }
 import ./job { Job, Paint }
-import ./move { as_pumps }
-import ./plan { Corner, Furniture, Jack, Piece, Plan, grid_walls, room_jacks }
+import ./plan { Jack }
+import ./rehearsal { Draft, finish, firm_strength, rehearse, shuffled_moves, sturdy_house }
 import ./settle { settled }
 
-const finish: Height = 4
 const drafts_per_house = 24
 const trials_per_draft = 12
-
-// While an order of pumps is rehearsed, this is every strength and every limit.
-pub const unbreakable = 99
-
-data Draft { start: House, solution: List<Jack> }
 
 pub fn build(seed: Int, id: Str, title: Str, brief: Str) -> Job {
   var rng = random.new(seed)
@@ -35,7 +29,7 @@ pub fn build(seed: Int, id: Str, title: Str, brief: Str) -> Job {
 
   chosen = hardest else panic("the first draft is always kept")
   paint = Paint.all[rng.below(Paint.all.size)]
-  Job { id, title, brief, paint, start: chosen.start, solution: as_pumps(chosen.solution) }
+  Job { id, title, brief, paint, start: chosen.start, solution: chosen.solution }
 }
 
 fn draft(edit rng: Rng, columns: Size, rows: Size) -> Draft {
@@ -43,55 +37,21 @@ fn draft(edit rng: Rng, columns: Size, rows: Size) -> Draft {
   var heights: List<Height> = List.filled_by(columns * rows, _ => finish - 1 - rng.below(5) / 2)
   heights[rng.below(heights.size)] = finish
 
-  var solution = List<Jack>()
-  for jack, height in heights { solution.extend(List.filled(finish - height, jack)) }
+  solution = shuffled_moves(edit rng, heights)
+  sturdy = sturdy_house(edit rng, columns, heights)
+  least_limits: List<Size> = List.filled_by(sturdy.plan.walls.size, _ => 1 + rng.below(2))
+  rehearsed = rehearse(sturdy, solution, least_limits)
 
-  rng.shuffle(edit solution)
-
-  pieces = furnish(edit rng, columns, rows)
-  corners = pieces.map(piece => starting_corner(piece, heights))
-  walls = grid_walls(columns, rows, _ => unbreakable)
-  sturdy = Plan { columns, strengths: heights.map(_ => unbreakable), walls, pieces }
-  var rehearsal: List<House> = [House.new(sturdy, heights, corners)]
-  for step, jack in solution { rehearsal.push(settled(rehearsal[step], :pump(jack))) }
-
-  Draft { start: House.new(weakened(edit rng, sturdy, rehearsal), heights, corners), solution }
-}
-
-pub fn furnish(edit rng: Rng, columns: Size, rows: Size) -> List<Piece> {
-  var rooms = List<Jack>()
-  for jack in 0..columns * (rows - 1) {
-    if jack % columns < columns - 1 { rooms.push(jack) }
+  // The soil bears what the rehearsal needed, and is firm except under the two lightest jacks.
+  var plan = copy rehearsed.plan
+  jacks = List.filled_by(heights.size, jack => jack)
+  soft = jacks.sorted_by(jack => rehearsed.extra_load(jack))[..2]
+  for jack, peak in rehearsed.peaks {
+    least = if soft.has(jack) { plan.level_load(jack) } else { firm_strength(plan, jack) }
+    plan.strengths[jack] = max(peak, least)
   }
 
-  rng.shuffle(edit rooms)
-  kinds = rng.sample(Furniture.all, min(rooms.size, 2 + rng.below(2)))
-  List.filled_by(kinds.size, i => Piece { kind: kinds[i], jacks: room_jacks(rooms[i], columns) })
-}
-
-pub fn starting_corner(piece: Piece, heights: [Height]) -> Corner {
-  [0, 1, 2, 3].min_by(corner => heights[piece.jacks[corner]]) else panic("a room has corners")
-}
-
-// The plan with the limits that the rehearsal needed, and soft soil under its two lightest jacks.
-fn weakened(edit rng: Rng, sturdy: Plan, rehearsal: [House]) -> Plan {
-  var peaks = List.filled(sturdy.jack_count(), 0)
-  var limits: List<Size> = List.filled_by(sturdy.walls.size, _ => 1 + rng.below(2))
-  for house in rehearsal {
-    for jack, load in house.loads() { peaks[jack] = max(peaks[jack], load) }
-    for index, wall in sturdy.walls { limits[index] = max(limits[index], house.slope(wall).abs()) }
-  }
-
-  jacks = List.filled_by(peaks.size, jack => jack)
-  soft = jacks.sorted_by(jack => peaks[jack] - sturdy.level_load(jack))[..2]
-  strengths = jacks.map(
-    jack => max(peaks[jack], sturdy.level_load(jack) + (if soft.has(jack) { 0 } else { 9 }))
-  )
-  Plan {
-    ..sturdy,
-    strengths,
-    walls: grid_walls(sturdy.columns, sturdy.rows(), index => limits[index]),
-  }
+  Draft { start: House.new(plan, heights, sturdy.corners), solution }
 }
 
 // A novice pumps any low jack that does no harm at once, and never looks further ahead.

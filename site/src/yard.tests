@@ -18,7 +18,7 @@ test "any seed gives a house that's leveled in par from the cart, and the same o
 test "every draft can be leveled in par from the cart too" (seed: Int, is_wide: Bool) {
   var rng = random.new(seed)
   for cart in carts {
-    (start, solution) = draft(edit rng, if is_wide { 4 } else { 3 }, cart)
+    Draft { start, solution } = draft(edit rng, if is_wide { 4 } else { 3 }, cart)
     expect_sound_yard(Job { id: "id", title: "Title", brief: "", paint: :sage, start, solution })
   }
 }
